@@ -1,0 +1,26 @@
+# Notes
+
+## Open questions for the judges
+SPEC.md leaves these open. Each says what the program does today.
+
+- **Does a win in a thin class count toward retiring the quilt?** The spec only rules out a
+  promotion. The judges have to say, with `thin_wins_retire`.
+- **Do wins add up over a lifetime?** Yes. They never lapse, the count doesn't restart after a
+  promotion, and a win counts whichever division's class it came from. So a beginner who wins as
+  part of an advanced team is credited with a whole win.
+- **Whom does paid work move up?** The maker who was paid, in that skill alone, and for good. The
+  person who paid stays where they were.
+- **When does a promotion take effect?** At once. A ribbon from earlier in the fair's year counts.
+- **Can a class judge both skills?** No. A Best of Show ribbon has to be recorded under one skill,
+  or left out.
+
+## Rules that must always hold
+1. A win in a class with too few entrants never moves anybody up.
+2. A shared quilt enters at the level of its most advanced maker for the skill being judged, so a
+   beginners' class is never offered to a quilt on which someone more advanced did that work.
+3. Renaming a quilt never clears its record.
+4. A win goes once to each person who did the work that was judged, and to nobody else.
+5. A quilt that has won too much or grown too old is offered no class.
+6. What we say one more ribbon would change is what it does change.
+
+## Other rules
