@@ -1,0 +1,27 @@
+// Values that several modules' tests share.
+import ./rules { Class, Division, Positive, Ribbon, Rules, Skill }
+
+pub fn sample_rules() -> Rules {
+  Rules {
+    year: 2027,
+    divisions: [
+      Division { name: "Beginner" },
+      Division { name: "Intermediate", wins: 2 },
+      Division { name: "Advanced", wins: 4 },
+      Division { name: "Professional", paid_work: true },
+    ],
+    classes: [
+      Class { name: "Beginner piecing", skill: :piecing, divisions: ["Beginner"] },
+      Class { name: "Senior piecing", skill: :piecing, divisions: ["Intermediate", "Advanced"] },
+      Class { name: "Beginner stitching", skill: :stitching, divisions: ["Beginner"] },
+      Class { name: "Professional stitching", skill: :stitching, divisions: ["Professional"] },
+    ],
+    winning_places: 1,
+    min_entrants: 3,
+    retire_after_wins: 3,
+    thin_wins_retire: true,
+    max_age: 5,
+  }
+}
+
+pub fn blue(skill: Skill, entrants: Positive = 8) -> Ribbon { Ribbon { skill, place: 1, entrants } }
