@@ -24,3 +24,7 @@ SPEC.md leaves these open. Each says what the program does today.
 6. What we say one more ribbon would change is what it does change.
 
 ## Other rules
+- Names and ids match whatever their case, their spacing or the style of an apostrophe. Two quilters
+  with the same name need different spellings.
+- Someone who is listed twice for a skill on a quilt is one maker, and is paid if either says so.
+- A quilt that has won too much and is also too old is reported as having won too much.

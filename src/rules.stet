@@ -3,6 +3,7 @@
 import json { Json }
 
 pub type Year = Int where 1 <= it <= 9999
+pub type Age = Int where 0 <= it <= 9999
 pub type Positive = Int where it >= 1
 pub type Count = Int where it >= 0
 
@@ -28,7 +29,7 @@ pub data Rules {
   min_entrants: Positive,    // a class with fewer is thin
   retire_after_wins: Positive,
   thin_wins_retire: Bool,  // whether a win in a thin class counts toward retirement
-  max_age: Count,          // in years, from the year that the quilt was finished
+  max_age: Age,            // in years, from the year that the quilt was finished
 }
 
 pub Rules is Json

@@ -1,4 +1,5 @@
 // Values that several modules' tests share.
+import ./quilts { Description, Maker }
 import ./rules { Class, Division, Positive, Ribbon, Rules, Skill }
 
 pub fn sample_rules() -> Rules {
@@ -25,3 +26,13 @@ pub fn sample_rules() -> Rules {
 }
 
 pub fn blue(skill: Skill, entrants: Positive = 8) -> Ribbon { Ribbon { skill, place: 1, entrants } }
+
+pub fn piecer(name: Str) -> Maker { Maker { name, skill: :piecing } }
+
+pub fn stitcher(name: Str, is_paid: Bool = false) -> Maker {
+  Maker { name, skill: :stitching, is_paid }
+}
+
+pub fn made_by(makers: [Maker]) -> Description {
+  Description { name: "Harvest Star", finished: 2024, makers: copy makers }
+}

@@ -1,0 +1,109 @@
+// One quilt: who made it, what it has been called, what it has won, and whether it may still enter.
+import ./names { NameKey, is_blank, key_of }
+import ./rules { Positive, Ribbon, Rules, Skill, Year }
+
+pub data Maker { name: Text, skill: Skill, is_paid: Bool = false }
+
+pub data Description { name: Text, finished: Year, makers: List<Maker> }
+
+// One quilter in one skill. Credit and divisions belong to these.
+pub data Role { quilter: NameKey, skill: Skill }
+
+pub fn Maker.role(self) -> Role { Role { quilter: key_of(@name), skill: @skill } }
+
+pub type Quilt {
+  pub readonly name: Text,
+  pub readonly former_names: List<Text> = [],  // oldest first
+  pub readonly finished: Year,
+  pub readonly makers: Map<Role, Maker>,
+  pub readonly ribbons: List<Ribbon> = [],
+}
+
+pub table Flaw | message: Str {
+  blank_name   | "a quilt's name can't be blank"
+  blank_maker  | "a maker's name can't be blank"
+  no_maker     | "a quilt needs at least one maker"
+}
+
+pub Flaw is Shown {
+  fn text(self) -> Text { @message }
+}
+
+// Someone who is listed twice for a skill is one maker, who was paid if either listing says so.
+pub fn Quilt.new(description: Description) -> Quilt {
+  claim if succeeds {
+    result.ribbons.is_empty() and result.finished == description.finished
+  }
+
+  if is_blank(description.name) { fail Flaw.blank_name }
+  if description.makers.is_empty() { fail Flaw.no_maker }
+  var makers = Map<Role, Maker>()
+  for maker in description.makers {
+    if is_blank(maker.name) { fail Flaw.blank_maker }
+    edit listed = makers.get_or_insert(maker.role(), maker)
+    if maker.is_paid { listed.is_paid = true }
+  }
+
+  Quilt { name: description.name, finished: description.finished, makers }
+}
+
+pub fn Quilt.rename(edit self, name: Str) {
+  claim @has_record_of(old self)
+  claim fails == is_blank(name)
+  claim if succeeds {
+    @name == name and @former_names == old @former_names + [old @name]
+  }
+
+  if is_blank(name) { fail Flaw.blank_name }
+  @former_names.push(@name)
+  @name = name
+}
+
+// Everything but the names is the same.
+pub spec fn Quilt.has_record_of(self, other: Quilt) -> Bool {
+  @finished == other.finished and identical(@makers, other.makers) and @ribbons == other.ribbons
+}
+
+pub fn Quilt.add_ribbon(edit self, ribbon: Ribbon) { @ribbons.push(ribbon) }
+
+pub fn Quilt.was_ever_called(self, name: NameKey) -> Bool {
+  key_of(@name) == name or @former_names.any(former => key_of(former) == name)
+}
+
+pub fn Quilt.has_maker_for(self, skill: Skill) -> Bool {
+  claim result == any role, _ in @makers { role.skill == skill }
+
+  @makers.any((role, _) => role.skill == skill)
+}
+
+pub type Retirement = won_too_much | too_old
+
+// `last_year` is the last year in which the quilt is young enough.
+pub type Eligibility = eligible(wins_left: Positive, last_year: Int) | retired(Retirement)
+
+// Counts the wins, in either skill, that bring the quilt nearer to retirement.
+pub fn Quilt.wins(self, rules: Rules) -> Size {
+  claim result == @ribbons.count(
+    ribbon => ribbon.place <= rules.winning_places
+      and (rules.thin_wins_retire or ribbon.entrants >= rules.min_entrants)
+  )
+
+  @ribbons.count(
+    ribbon => rules.is_contested_win(ribbon)
+      or (rules.thin_wins_retire and rules.is_thin_win(ribbon))
+  )
+}
+
+pub fn Quilt.eligibility(self, rules: Rules) -> Eligibility {
+  claim (result is :retired(_))
+    == (@wins(rules) >= rules.retire_after_wins or rules.year - @finished > rules.max_age)
+  claim if result is :eligible(wins_left, last_year) {
+    @wins(rules) + wins_left == rules.retire_after_wins and last_year - @finished == rules.max_age
+  }
+
+  wins_left = rules.retire_after_wins - @wins(rules)
+  last_year = @finished + rules.max_age
+  if wins_left <= 0 { return :retired(:won_too_much) }
+  if rules.year > last_year { return :retired(:too_old) }
+  :eligible(wins_left, last_year)
+}
