@@ -28,3 +28,5 @@ SPEC.md leaves these open. Each says what the program does today.
   with the same name need different spellings.
 - Someone who is listed twice for a skill on a quilt is one maker, and is paid if either says so.
 - A quilt that has won too much and is also too old is reported as having won too much.
+- A ribbon is refused if nobody is listed for the skill that it judged. A quilt that was finished
+  after the rules' year is refused too.

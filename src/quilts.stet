@@ -4,7 +4,7 @@ import ./rules { Positive, Ribbon, Rules, Skill, Year }
 
 pub data Maker { name: Text, skill: Skill, is_paid: Bool = false }
 
-pub data Description { name: Text, finished: Year, makers: List<Maker> }
+pub data Description { id: Text, name: Text, finished: Year, makers: List<Maker> }
 
 // One quilter in one skill. Credit and divisions belong to these.
 pub data Role { quilter: NameKey, skill: Skill }
@@ -12,6 +12,7 @@ pub data Role { quilter: NameKey, skill: Skill }
 pub fn Maker.role(self) -> Role { Role { quilter: key_of(@name), skill: @skill } }
 
 pub type Quilt {
+  pub readonly id: Text,
   pub readonly name: Text,
   pub readonly former_names: List<Text> = [],  // oldest first
   pub readonly finished: Year,
@@ -44,7 +45,7 @@ pub fn Quilt.new(description: Description) -> Quilt {
     if maker.is_paid { listed.is_paid = true }
   }
 
-  Quilt { name: description.name, finished: description.finished, makers }
+  Quilt { id: description.id, name: description.name, finished: description.finished, makers }
 }
 
 pub fn Quilt.rename(edit self, name: Str) {

@@ -1,5 +1,5 @@
 // Values that several modules' tests share.
-import ./quilts { Description, Maker }
+import ./quilts { Description, Maker, Role }
 import ./rules { Class, Division, Positive, Ribbon, Rules, Skill }
 
 pub fn sample_rules() -> Rules {
@@ -33,6 +33,10 @@ pub fn stitcher(name: Str, is_paid: Bool = false) -> Maker {
   Maker { name, skill: :stitching, is_paid }
 }
 
-pub fn made_by(makers: [Maker]) -> Description {
-  Description { name: "Harvest Star", finished: 2024, makers: copy makers }
+pub fn made_by(makers: [Maker], id: Str = "Q1") -> Description {
+  Description { id, name: "Harvest Star", finished: 2024, makers: copy makers }
 }
+
+pub fn piecing(name: Str) -> Role { piecer(name).role() }
+
+pub fn stitching(name: Str) -> Role { stitcher(name).role() }

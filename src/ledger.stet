@@ -1,0 +1,145 @@
+// The record of every quilt and ribbon, and each quilter's standing that follows from it.
+import ./names { NameKey, is_blank, key_of }
+import ./quilts { Description, Quilt, Role }
+import ./rules { Credit, Level, Ribbon, Rules, Skill, Year }
+
+// A quilt is known by an id that never changes, since names do, and many quilts share one.
+pub type Ledger {
+  pub readonly rules: Rules,
+  pub readonly quilts: Map<NameKey, Quilt> = Map(),  // by id
+  credits: Map<Role, Credit> = Map(),
+}
+  // A quilter's wins in a skill are the contested wins in that skill of the quilts on which they
+  // did that work.
+  claim every role: Role {
+    (@credits.get(role) else Credit {}).wins
+      == @quilts.values().sum(quilt => contested_wins(@rules, quilt, role))
+  }
+  // A quilter counts as paid in a skill just if they were paid for it on some quilt.
+  claim every role: Role {
+    (@credits.get(role) else Credit {}).is_paid
+      == (@quilts.values().count(quilt => was_paid(quilt, role)) > 0)
+  }
+
+spec fn contested_wins(rules: Rules, quilt: Quilt, role: Role) -> Int {
+  if not quilt.makers.has(role) { return 0 }
+  quilt.ribbons.count(
+    ribbon => ribbon.skill == role.skill
+      and ribbon.place <= rules.winning_places
+      and ribbon.entrants >= rules.min_entrants
+  )
+}
+
+spec fn was_paid(quilt: Quilt, role: Role) -> Bool {
+  quilt.makers.get(role) is some(maker) and maker.is_paid
+}
+
+pub type Refusal =
+  | blank_id
+  | repeated_id(Text)
+  | unknown_quilt(Text)
+  | after_the_fair(Year)
+  | no_maker_for(Skill)
+
+pub Refusal is Shown {
+  fn text(self) -> Text {
+    match self {
+      :blank_id => "a quilt's id can't be blank"
+      :repeated_id(id) => "a quilt with the id {id} is already on record"
+      :unknown_quilt(id) => "no quilt has the id {id}"
+      :after_the_fair(year) => "{year} is after the year in the rules"
+      :no_maker_for(skill) => "nobody is listed for this quilt's {skill.name}"
+    }
+  }
+}
+
+pub fn Ledger.new(take rules: Rules) -> Ledger {
+  rules.validate()
+  Ledger { rules }
+}
+
+pub fn Ledger.quilt(self, id: Str) -> read Quilt {
+  @quilts.get(key_of(id)) else fail Refusal.unknown_quilt(id)
+}
+
+// Someone with no record has no credit, and so is a beginner.
+pub fn Ledger.credit(self, role: Role) -> Credit { @credits.get(role) else Credit {} }
+
+pub fn Ledger.level(self, role: Role) -> Level { @rules.level(@credit(role)) }
+
+pub fn Ledger.add_quilt(edit self, description: Description) {
+  claim if fails { identical(self, old self) }
+
+  // No quilt's record is replaced.
+  claim every id, quilt in old @quilts { identical(@quilts.get(id), quilt) }
+
+  id = key_of(description.id)
+  if is_blank(description.id) { fail Refusal.blank_id }
+  if @quilts.has(id) { fail Refusal.repeated_id(description.id) }
+  if description.finished > @rules.year { fail Refusal.after_the_fair(description.finished) }
+  quilt = Quilt(description)
+
+  credit_paid_work(edit @credits, quilt)
+  @quilts[id] = quilt
+}
+
+fn credit_paid_work(edit credits: Map<Role, Credit>, quilt: Quilt) {
+  claim every role: Role {
+    before = (old credits).get(role) else Credit {}
+    (credits.get(role) else Credit {})
+      == Credit { ..before, is_paid: before.is_paid or was_paid(quilt, role) }
+  }
+
+  for role, maker in quilt.makers {
+    if maker.is_paid { credits.get_or_insert(role, Credit {}).is_paid = true }
+  }
+}
+
+pub fn Ledger.add_ribbon(edit self, id: Str, ribbon: Ribbon) {
+  claim if fails { identical(self, old self) }
+
+  // A ribbon from a thin class changes nobody's division.
+  claim if ribbon.entrants < @rules.min_entrants {
+    every role: Role { @level(role) == (old self).level(role) }
+  }
+
+  edit quilt = @quilts.get(key_of(id)) else fail Refusal.unknown_quilt(id)
+  if not quilt.has_maker_for(ribbon.skill) { fail Refusal.no_maker_for(ribbon.skill) }
+
+  spec before = quilt
+  credit_ribbon(edit @credits, @rules, quilt, ribbon)
+  quilt.add_ribbon(ribbon)
+
+  // The quilt's history gains a win for just the makers who were credited with one.
+  prove every role: Role {
+    contested_wins(@rules, quilt, role) - contested_wins(@rules, before, role)
+      == (@credits.get(role) else Credit {}).wins - (old self).credit(role).wins
+  }
+}
+
+fn credit_ribbon(edit credits: Map<Role, Credit>, rules: Rules, quilt: Quilt, ribbon: Ribbon) {
+  claim every role: Role {
+    before = (old credits).get(role) else Credit {}
+    is_judged = quilt.makers.has(role) and role.skill == ribbon.skill
+    (credits.get(role) else Credit {})
+      == if is_judged { rules.credit_after(before, ribbon) } else { before }
+  }
+
+  for role, _ in quilt.makers {
+    if role.skill != ribbon.skill { continue }
+    credits[role] = rules.credit_after(credits.get(role) else Credit {}, ribbon)
+  }
+}
+
+pub fn Ledger.rename(edit self, id: Str, name: Str) {
+  // Renaming changes no quilt's record and nobody's credit.
+  claim every key, quilt in old @quilts {
+    @quilts.get(key) is some(now) and now.has_record_of(quilt)
+  }
+
+  claim every role: Role { @credit(role) == (old self).credit(role) }
+  claim identical(@rules, old @rules)
+
+  edit quilt = @quilts.get(key_of(id)) else fail Refusal.unknown_quilt(id)
+  quilt.rename(name)
+}
