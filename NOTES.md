@@ -30,3 +30,7 @@ SPEC.md leaves these open. Each says what the program does today.
 - A quilt that has won too much and is also too old is reported as having won too much.
 - A ribbon is refused if nobody is listed for the skill that it judged. A quilt that was finished
   after the rules' year is refused too.
+- A ribbon is refused if it's from before its quilt was finished, or after the rules' year.
+- The ribbons of one class, at one fair in one year, have to agree on its skill and size, and can't
+  outnumber its entrants. A quilt takes at most one of them. Quilts may tie, and each gets the win.
+- A past ribbon counts even if today's rules would have turned its quilt away.

@@ -1,4 +1,5 @@
 // The record of every quilt and ribbon, and each quilter's standing that follows from it.
+import ./contests { Award, Contests }
 import ./names { NameKey, is_blank, key_of }
 import ./quilts { Description, Quilt, Role }
 import ./rules { Credit, Level, Ribbon, Rules, Skill, Year }
@@ -8,6 +9,7 @@ pub type Ledger {
   pub readonly rules: Rules,
   pub readonly quilts: Map<NameKey, Quilt> = Map(),  // by id
   credits: Map<Role, Credit> = Map(),
+  contests: Contests = Contests.new(),
 }
   // A quilter's wins in a skill are the contested wins in that skill of the quilts on which they
   // did that work.
@@ -39,6 +41,7 @@ pub type Refusal =
   | repeated_id(Text)
   | unknown_quilt(Text)
   | after_the_fair(Year)
+  | before_it_was_finished(Year)
   | no_maker_for(Skill)
 
 pub Refusal is Shown {
@@ -48,6 +51,7 @@ pub Refusal is Shown {
       :repeated_id(id) => "a quilt with the id {id} is already on record"
       :unknown_quilt(id) => "no quilt has the id {id}"
       :after_the_fair(year) => "{year} is after the year in the rules"
+      :before_it_was_finished(year) => "this quilt wasn't finished until {year}"
       :no_maker_for(skill) => "nobody is listed for this quilt's {skill.name}"
     }
   }
@@ -95,16 +99,29 @@ fn credit_paid_work(edit credits: Map<Role, Credit>, quilt: Quilt) {
   }
 }
 
-pub fn Ledger.add_ribbon(edit self, id: Str, ribbon: Ribbon) {
+// Past ribbons stand even if today's rules would have turned the quilt away.
+pub fn Ledger.add_award(edit self, award: Award) {
   claim if fails { identical(self, old self) }
 
+  // The ribbon goes on its quilt's record once, and no other record changes.
+  claim if succeeds {
+    (old @quilts).has(key_of(award.quilt)) and every id, before in old @quilts {
+      added = if id == key_of(award.quilt) { [award.ribbon] } else { [] }
+      @quilts.get(id) is some(now) and now.ribbons == before.ribbons + added
+    }
+  }
+
   // A ribbon from a thin class changes nobody's division.
-  claim if ribbon.entrants < @rules.min_entrants {
+  claim if award.ribbon.entrants < @rules.min_entrants {
     every role: Role { @level(role) == (old self).level(role) }
   }
 
-  edit quilt = @quilts.get(key_of(id)) else fail Refusal.unknown_quilt(id)
+  ribbon = award.ribbon
+  edit quilt = @quilts.get(key_of(award.quilt)) else fail Refusal.unknown_quilt(award.quilt)
+  if award.year > @rules.year { fail Refusal.after_the_fair(award.year) }
+  if award.year < quilt.finished { fail Refusal.before_it_was_finished(quilt.finished) }
   if not quilt.has_maker_for(ribbon.skill) { fail Refusal.no_maker_for(ribbon.skill) }
+  @contests.add(award)
 
   spec before = quilt
   credit_ribbon(edit @credits, @rules, quilt, ribbon)
@@ -114,6 +131,11 @@ pub fn Ledger.add_ribbon(edit self, id: Str, ribbon: Ribbon) {
   prove every role: Role {
     contested_wins(@rules, quilt, role) - contested_wins(@rules, before, role)
       == (@credits.get(role) else Credit {}).wins - (old self).credit(role).wins
+  }
+
+  prove every role: Role { was_paid(quilt, role) == was_paid(before, role) }
+  prove every role: Role {
+    (@credits.get(role) else Credit {}).is_paid == (old self).credit(role).is_paid
   }
 }
 

@@ -1,4 +1,5 @@
 // Values that several modules' tests share.
+import ./contests { Award }
 import ./quilts { Description, Maker, Role }
 import ./rules { Class, Division, Positive, Ribbon, Rules, Skill }
 
@@ -40,3 +41,7 @@ pub fn made_by(makers: [Maker], id: Str = "Q1") -> Description {
 pub fn piecing(name: Str) -> Role { piecer(name).role() }
 
 pub fn stitching(name: Str) -> Role { stitcher(name).role() }
+
+pub fn award(quilt: Str, ribbon: Ribbon, class: Str = "Class") -> Award {
+  Award { quilt, year: 2025, fair: "State Fair", class, ribbon }
+}

@@ -1,0 +1,56 @@
+// Checks results against each other. A row that was typed twice would count a win twice, and a
+// mistyped class size could turn a thin win into a promotion.
+import ./names { NameKey, is_blank, key_of }
+import ./rules { Positive, Ribbon, Skill, Year }
+
+// A ribbon that a quilt took in one class at one fair. `quilt` is the quilt's id.
+pub data Award { quilt: Text, year: Year, fair: Text, class: Text, ribbon: Ribbon }
+
+data ContestKey { year: Year, fair: NameKey, class: NameKey }
+
+data Contest { skill: Skill, entrants: Positive, placed: Set<NameKey> = Set() }
+
+pub type Contests { by_key: Map<ContestKey, Contest> = Map() }
+
+pub table Conflict | message: Str {
+  unnamed          | "a ribbon needs the names of its fair and its class"
+  place_too_low    | "the place is greater than the number of entrants"
+  repeated         | "this quilt already has a ribbon in this class"
+  other_skill      | "an earlier ribbon in this class was for the other skill"
+  other_size       | "an earlier ribbon in this class gave another number of entrants"
+  too_many_ribbons | "this class has more ribbons than entrants"
+}
+
+pub Conflict is Shown {
+  fn text(self) -> Text { @message }
+}
+
+pub fn Contests.new() -> Contests { Contests {} }
+
+fn Award.contest_key(self) -> ContestKey {
+  ContestKey { year: @year, fair: key_of(@fair), class: key_of(@class) }
+}
+
+// Quilts may tie for a place.
+fn Contest.conflict(self, quilt: NameKey, ribbon: Ribbon) -> Conflict? {
+  if @placed.has(quilt) { return :repeated }
+  if ribbon.skill != @skill { return :other_skill }
+  if ribbon.entrants != @entrants { return :other_size }
+  if @placed.size >= @entrants { return :too_many_ribbons }
+  none
+}
+
+pub fn Contests.add(edit self, award: Award) {
+  claim if fails { identical(self, old self) }
+
+  ribbon = award.ribbon
+  key = award.contest_key()
+  quilt = key_of(award.quilt)
+  if is_blank(award.fair) or is_blank(award.class) { fail Conflict.unnamed }
+  if ribbon.place > ribbon.entrants { fail Conflict.place_too_low }
+  if @by_key.get(key)?.conflict(quilt, ribbon) is some(conflict) { fail conflict }
+
+  edit contest =
+    @by_key.get_or_insert(key, Contest { skill: ribbon.skill, entrants: ribbon.entrants })
+  _ = contest.placed.add(quilt)
+}
