@@ -34,3 +34,5 @@ SPEC.md leaves these open. Each says what the program does today.
 - The ribbons of one class, at one fair in one year, have to agree on its skill and size, and can't
   outnumber its entrants. A quilt takes at most one of them. Quilts may tie, and each gets the win.
 - A past ribbon counts even if today's rules would have turned its quilt away.
+- A quilt is offered only the classes that list its division. To let quilters enter above theirs,
+  list the lower divisions in the class too. It's offered none in a skill that nobody did.

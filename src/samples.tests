@@ -1,5 +1,6 @@
 // Values that several modules' tests share.
 import ./contests { Award }
+import ./ledger { Ledger }
 import ./quilts { Description, Maker, Role }
 import ./rules { Class, Division, Positive, Ribbon, Rules, Skill }
 
@@ -44,4 +45,16 @@ pub fn stitching(name: Str) -> Role { stitcher(name).role() }
 
 pub fn award(quilt: Str, ribbon: Ribbon, class: Str = "Class") -> Award {
   Award { quilt, year: 2025, fair: "State Fair", class, ribbon }
+}
+
+// In piecing, Ann is Intermediate with 3 wins and Bea is a Beginner with 1. Both are Beginners in
+// stitching. Q1 has retired, Q2 has won once, and Q3, which they pieced together, hasn't won.
+pub fn sample_ledger() -> Ledger {
+  var ledger = Ledger(sample_rules())
+  ledger.add_quilt(made_by([piecer("Ann"), stitcher("Ann")], id: "Q1"))
+  ledger.add_quilt(made_by([piecer("Bea")], id: "Q2"))
+  ledger.add_quilt(made_by([piecer("Bea"), piecer("Ann"), stitcher("Bea")], id: "Q3"))
+  for n in 0..3 { ledger.add_award(award("Q1", blue(:piecing), "Class {n}")) }
+  ledger.add_award(award("Q2", blue(:piecing)))
+  ledger
 }
