@@ -103,11 +103,25 @@ fn credit_paid_work(edit credits: Map<Role, Credit>, quilt: Quilt) {
 pub fn Ledger.add_award(edit self, award: Award) {
   claim if fails { identical(self, old self) }
 
+  claim identical(@rules, old @rules)
+
   // The ribbon goes on its quilt's record once, and no other record changes.
   claim if succeeds {
     (old @quilts).has(key_of(award.quilt)) and every id, before in old @quilts {
       added = if id == key_of(award.quilt) { [award.ribbon] } else { [] }
-      @quilts.get(id) is some(now) and now.ribbons == before.ribbons + added
+      @quilts.get(id) is some(now)
+        and now.ribbons == before.ribbons + added
+        and now.finished == before.finished
+        and identical(now.makers, before.makers)
+    }
+  }
+
+  // It's credited to each maker who did the judged work, and to nobody else.
+  claim if succeeds and (old @quilts).get(key_of(award.quilt)) is some(winner) {
+    every role: Role {
+      before = (old self).credit(role)
+      is_judged = winner.makers.has(role) and role.skill == award.ribbon.skill
+      @credit(role) == if is_judged { @rules.credit_after(before, award.ribbon) } else { before }
     }
   }
 

@@ -1,0 +1,72 @@
+// What one more ribbon would change.
+import ./contests { Award }
+import ./entries { Entry }
+import ./ledger { Ledger, Refusal }
+import ./quilts { Eligibility, Role }
+import ./rules { Level, Ribbon }
+
+pub data Promotion { name: Text, from: Level, to: Level }
+
+// `eligibility` is the quilt's, after the ribbon.
+pub data Forecast { promotions: Map<Role, Promotion>, eligibility: Eligibility }
+
+pub fn forecast(entry: Entry, ribbon: Ribbon) -> Forecast {
+  claim fails == not entry.quilt.has_maker_for(ribbon.skill)
+
+  if not entry.quilt.has_maker_for(ribbon.skill) { fail Refusal.no_maker_for(ribbon.skill) }
+  var quilt = copy entry.quilt
+  quilt.add_ribbon(ribbon)
+  Forecast {
+    promotions: promotions(entry, ribbon),
+    eligibility: quilt.eligibility(entry.ledger.rules),
+  }
+}
+
+fn promotions(entry: Entry, ribbon: Ribbon) -> Map<Role, Promotion> {
+  claim every role: Role {
+    is_judged = entry.quilt.makers.has(role) and role.skill == ribbon.skill
+    from = entry.ledger.level(role)
+    to = level_after(entry.ledger, role, ribbon)
+    if result.get(role) is some(promotion) {
+      is_judged and promotion.from == from and promotion.to == to and to > from
+    } else {
+      not is_judged or to == from
+    }
+  }
+
+  var found = Map<Role, Promotion>()
+  for role, maker in entry.quilt.makers {
+    if role.skill != ribbon.skill { continue }
+    from = entry.ledger.level(role)
+    to = level_after(entry.ledger, role, ribbon)
+    if to > from { found[role] = Promotion { name: maker.name, from, to } }
+  }
+
+  found
+}
+
+fn level_after(ledger: Ledger, role: Role, ribbon: Ribbon) -> Level {
+  ledger.rules.level(ledger.rules.credit_after(ledger.credit(role), ribbon))
+}
+
+// The next two are here to be proved. They say that a forecast is just what recording the award
+// does, to any quilter and to the quilt.
+pub fn promotions_come_true(ledger: Ledger, award: Award, role: Role) -> Bool {
+  claim if succeeds { result }
+
+  expected = forecast(Entry(ledger, award.quilt), award.ribbon)
+  var after = copy ledger
+  after.add_award(award)
+  (from, to) = (ledger.level(role), after.level(role))
+  promotion = expected.promotions.get(role) else return to == from
+  promotion.from == from and promotion.to == to and to > from
+}
+
+pub fn eligibility_comes_true(ledger: Ledger, award: Award) -> Bool {
+  claim if succeeds { result }
+
+  expected = forecast(Entry(ledger, award.quilt), award.ribbon)
+  var after = copy ledger
+  after.add_award(award)
+  Entry(after, award.quilt).eligibility() == expected.eligibility
+}
