@@ -36,3 +36,6 @@ SPEC.md leaves these open. Each says what the program does today.
 - A past ribbon counts even if today's rules would have turned its quilt away.
 - A quilt is offered only the classes that list its division. To let quilters enter above theirs,
   list the lower divisions in the class too. It's offered none in a skill that nobody did.
+- The first bad row or unknown rule stops the run, and nothing is reported from the rest. Extra
+  columns and empty rows are ignored.
+- A name in a `paid_for_` column has to be among that skill's makers too.

@@ -58,3 +58,7 @@ pub fn sample_ledger() -> Ledger {
   ledger.add_award(award("Q2", blue(:piecing)))
   ledger
 }
+
+pub const example_rules: Str = embed "../example/rules.json"
+pub const example_quilts: Str = embed "../example/quilts.csv"
+pub const example_ribbons: Str = embed "../example/ribbons.csv"

@@ -1,0 +1,126 @@
+// Reads the judges' three files into a ledger. One bad row stops the reading, since standings that
+// left it out could put someone in the wrong division.
+import csv
+import json
+import unicode
+import ./contests { Award }
+import ./ledger { Ledger }
+import ./names { is_blank, key_of }
+import ./quilts { Description, Maker }
+import ./rules { Positive, Ribbon, Rules, Skill, Year }
+
+pub table Source | file_name: Str {
+  rules          | "rules.json"
+  quilts         | "quilts.csv"
+  ribbons        | "ribbons.csv"
+}
+
+pub data BadRecord { source: Source, message: Text }
+
+pub BadRecord is Shown {
+  fn text(self) -> Text { "{@source.file_name}: {@message}" }
+}
+
+// The names in a cell are separated by semicolons.
+data QuiltRow {
+  id: Text,
+  name: Text,
+  former_names: Text,
+  finished: Year,
+  pieced_by: Text,
+  stitched_by: Text,
+  paid_for_piecing: Text,
+  paid_for_stitching: Text,
+}
+
+QuiltRow is csv.Csv
+
+data RibbonRow {
+  year: Year,
+  fair: Text,
+  class: Text,
+  skill: Skill,
+  entrants: Positive,
+  place: Positive,
+  quilt: Text,
+}
+
+RibbonRow is csv.Csv
+
+data PaidStranger { name: Text, skill: Skill }
+
+PaidStranger is Shown {
+  fn text(self) -> Text {
+    "{@name} was paid for the {@skill.name}, but isn't listed as doing it"
+  }
+}
+
+data BadRow { line: Int, message: Text }
+
+BadRow is Shown {
+  fn text(self) -> Text { "line {@line}: {@message}" }
+}
+
+pub fn load(rules_json: Str, quilts_csv: Str, ribbons_csv: Str) -> Ledger {
+  var ledger = Ledger(json.decode_strict<Rules>(rules_json)) catch e {
+    fail BadRecord { source: :rules, message: "{e}" }
+  }
+
+  for_each_row<QuiltRow>(quilts_csv, row => add_quilt(edit ledger, row)) catch e {
+    fail BadRecord { source: :quilts, message: "{e}" }
+  }
+
+  for_each_row<RibbonRow>(ribbons_csv, row => ledger.add_award(row.award())) catch e {
+    fail BadRecord { source: :ribbons, message: "{e}" }
+  }
+
+  ledger
+}
+
+fn for_each_row<Row: csv.Csv + Owned, E: Shown>(text: Str, handle: fn(Row) fails E) {
+  var reader = csv.named_reader(text, ',')
+  reader.rename_columns(name => name.trim().lower_ascii())
+
+  // A file that has lost its header, or all of its lines, mustn't pass for an empty history.
+  for column in csv.column_names<Row>() {
+    if not reader.names.has(column) {
+      fail BadRow { line: 1, message: "no column is called {column}" }
+    }
+  }
+
+  while reader.next() {
+    if reader.row.all(cell => is_blank(cell)) { continue }
+    row = reader.decode<Row>(csv.RecordOptions { trim_cells: true })
+    handle(row) catch e { fail BadRow { line: reader.line, message: "{e}" } }
+  }
+}
+
+fn add_quilt(edit ledger: Ledger, row: QuiltRow) {
+  makers = makers_in(:piecing, row.pieced_by, row.paid_for_piecing)
+    + makers_in(:stitching, row.stitched_by, row.paid_for_stitching)
+  titles = names_in(row.former_names) + [row.name]
+  ledger.add_quilt(Description { id: row.id, name: titles[0], finished: row.finished, makers })
+  for title in titles[1..] { ledger.rename(row.id, title) }
+}
+
+// A paid name that isn't a maker's is refused. Otherwise a "yes" or a misspelling there would leave
+// a professional among the beginners.
+fn makers_in(skill: Skill, makers_cell: Str, paid_cell: Str) -> List<Maker> {
+  everyone = names_in(makers_cell)
+  listed = Set.of(everyone.map(name => key_of(name)))
+  paid = Set.of(names_in(paid_cell).map(name => key_of(name)))
+  for name in names_in(paid_cell) {
+    if not listed.has(key_of(name)) { fail PaidStranger { name, skill } }
+  }
+
+  everyone.map(name => Maker { name, skill, is_paid: paid.has(key_of(name)) })
+}
+
+fn names_in(cell: Str) -> List<Text> {
+  cell.split(';').filter(name => not is_blank(name)).map(name => copy unicode.trim(name))
+}
+
+fn RibbonRow.award(self) -> Award {
+  ribbon = Ribbon { skill: @skill, place: @place, entrants: @entrants }
+  Award { quilt: @quilt, year: @year, fair: @fair, class: @class, ribbon }
+}

@@ -1,0 +1,72 @@
+import ./rules { Credit }
+import ./samples { example_quilts, example_ribbons, example_rules, piecing, stitching }
+
+fn problem(
+  rules: Str = example_rules,
+  quilts: Str = example_quilts,
+  ribbons: Str = example_ribbons,
+) -> Text? {
+  _ = load(rules, quilts, ribbons) catch e { return "{e}" }
+  none
+}
+
+test "the example loads, with its shared work, paid work and former names" {
+  ledger = load(example_rules, example_quilts, example_ribbons)
+  expect ledger.credit(piecing("Ann Lee")) == Credit { wins: 3 }
+  expect ledger.credit(stitching("Bea Cho")) == Credit { thin_wins: 2 }
+  expect ledger.credit(stitching("Dot Meyer")) == Credit { wins: 1, is_paid: true }
+  expect ledger.quilt("Q4").makers.has(piecing(each("Ann Lee", "Bea Cho")))
+  expect ledger.quilt("Q1").name == "Prairie Dawn"
+  expect ledger.quilt("Q1").former_names == ["Harvest Star"]
+}
+
+test "a spreadsheet's mark, line ends, headings, extra columns and empty rows are accepted" {
+  ribbons = "\u{feff}Quilt, Year ,Fair,Class,Skill,Place,Entrants,Notes\r\n"
+    + ",,,,,,,\r\n q4 , 2026 ,State,\"Pieced, large\",piecing,1,3,lovely\r\n"
+  ledger = load(example_rules, example_quilts, ribbons)
+  expect ledger.credit(piecing(each("Ann Lee", "Bea Cho"))) == Credit { wins: 1 }
+}
+
+test "a mistake in the rules is reported" {
+  expect problem(rules: example_rules.replace("max_age", "max_years"))
+    == "rules.json: line 21: the name at column 3 isn't allowed here. Did you mean max_age?"
+  expect problem(rules: example_rules.replace(`"min_entrants": 3`, `"min_entrants": 0`))
+    == `rules.json: "min_entrants": must be at least 1`
+  expect problem(rules: example_rules.replace(`["Beginner"]`, `["Novice"]`))
+    == "rules.json: the class 101 Beginner piecing lists Novice, which isn't a division"
+}
+
+test "a bad quilt is reported with its line" {
+  expect problem(quilts: example_quilts + "q1,Fresh Start,,2026,Ann Lee,,,\n")
+    == "quilts.csv: line 6: a quilt with the id q1 is already on record"
+  expect problem(quilts: example_quilts + "Q5,Rose,,2026,Ann Lee,Dot Meyer,,yes\n")
+    == "quilts.csv: line 6: yes was paid for the stitching, but isn't listed as doing it"
+  expect problem(quilts: example_quilts + "Q5,,Rose,2026,Ann Lee,,,\n")
+    == "quilts.csv: line 6: a quilt's name can't be blank"
+  expect problem(quilts: example_quilts + "Q5,Rose,,2026,;,,,\n")
+    == "quilts.csv: line 6: a quilt needs at least one maker"
+}
+
+test "a bad ribbon is reported with its line" {
+  expect problem(ribbons: example_ribbons + "2026,State Fair,Open,piecing,5,1,Q9\n")
+    == "ribbons.csv: line 10: no quilt has the id Q9"
+  expect problem(ribbons: example_ribbons + "2021,state fair,Beginner piecing,piecing,9,1,Q2\n")
+    == "ribbons.csv: line 10: this quilt already has a ribbon in this class"
+  expect problem(ribbons: example_ribbons + "2026,State Fair,Open,piecing,,1,Q4\n")
+    == "ribbons.csv: entrants: is empty, but must be a whole number, on line 10"
+}
+
+test "a file without its header isn't an empty history" {
+  expect problem(ribbons: each("", "2021,State Fair,Open,piecing,9,1,Q2\n"))
+    == "ribbons.csv: line 1: no column is called year"
+  expect problem(ribbons: example_ribbons.lines()[0]) is none
+}
+
+test "a damaged file loads or is refused, and never panics" (source: Source, at: u16, byte: u8?) {
+  var files: List<Text> = [example_rules, example_quilts, example_ribbons]
+  var damaged = copy files[Int(source)].bytes
+  index = Int(at) % damaged.size
+  if byte is some(new) { damaged[index] = new } else { damaged.truncate(index) }
+  files[Int(source)] = damaged.utf8_lossy()
+  _ = problem(files[0], files[1], files[2])
+}
