@@ -82,6 +82,16 @@ pub type Retirement = won_too_much | too_old
 // `last_year` is the last year in which the quilt is young enough.
 pub type Eligibility = eligible(wins_left: Positive, last_year: Int) | retired(Retirement)
 
+pub Eligibility is Shown {
+  fn text(self) -> Text {
+    match self {
+      :eligible(wins_left, last_year) => "{wins_left.with_noun("win")} left, through {last_year}"
+      :retired(:won_too_much) => "retired for its wins"
+      :retired(:too_old) => "retired for its age"
+    }
+  }
+}
+
 // Counts the wins, in either skill, that bring the quilt nearer to retirement.
 pub fn Quilt.wins(self, rules: Rules) -> Size {
   claim result == @ribbons.count(

@@ -1,0 +1,60 @@
+// The tables of every quilter and every quilt.
+import unicode
+import ./ledger { Ledger }
+import ./names { NameKey }
+import ./quilts { Quilt, Role }
+import ./rules { Skill }
+
+// Has a row for each quilter in each skill, in order of name.
+pub fn standings(ledger: Ledger) -> Text {
+  var rows: List<List<Text>> = [
+    ["Quilter", "Skill", "Division", "Wins", "Thin wins", "Moves up in"],
+  ]
+  for (quilter, name) in quilters(ledger) {
+    for skill in Skill.all {
+      rows.push(standing_row(ledger, name, Role { quilter, skill }))
+    }
+  }
+
+  unicode.format_table(rows, [:left, :left, :left, :right, :right])
+}
+
+// Each name is spelled as it first appears.
+fn quilters(ledger: Ledger) -> List<(NameKey, Text)> {
+  var spellings = Map<NameKey, Text>()
+  for _, quilt in ledger.quilts {
+    for role, maker in quilt.makers { _ = spellings.get_or_insert(role.quilter, maker.name) }
+  }
+
+  spellings.map((key, name) => (key, name)).sorted_by(((key, _)) => Text(key))
+}
+
+fn standing_row(ledger: Ledger, name: Str, role: Role) -> List<Text> {
+  credit = ledger.credit(role)
+  division = ledger.rules.divisions[ledger.level(role)].name
+  [
+    name,
+    role.skill.name,
+    if credit.is_paid { "{division} (paid work)" } else { division },
+    "{credit.wins}",
+    "{credit.thin_wins}",
+    ledger.rules.wins_to_move_up(credit).map(wins => wins.with_noun("win")) else "-",
+  ]
+}
+
+// Has a row for each quilt, in the order that they were added.
+pub fn eligibilities(ledger: Ledger) -> Text {
+  var rows: List<List<Text>> = [["Id", "Quilt", "Finished", "Wins", "Eligibility"]]
+  for _, quilt in ledger.quilts {
+    wins = quilt.wins(ledger.rules)
+    eligibility = quilt.eligibility(ledger.rules)
+    rows.push([quilt.id, title(quilt), "{quilt.finished}", "{wins}", "{eligibility}"])
+  }
+
+  unicode.format_table(rows, [:left, :left, :right, :right])
+}
+
+pub fn title(quilt: Quilt) -> Text {
+  if quilt.former_names.is_empty() { return quilt.name }
+  "{quilt.name} (formerly {quilt.former_names.join("; ")})"
+}
