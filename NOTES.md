@@ -39,3 +39,5 @@ SPEC.md leaves these open. Each says what the program does today.
 - The first bad row or unknown rule stops the run, and nothing is reported from the rest. Extra
   columns and empty rows are ignored.
 - A name in a `paid_for_` column has to be among that skill's makers too.
+- `entry` tries what it's given as an id before it tries it as a name. It refuses a name that
+  several quilts have had.

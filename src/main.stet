@@ -2,7 +2,10 @@
 import cli
 import io
 import system
+import ./advice
+import ./entries { Entry }
 import ./ledger { Ledger }
+import ./lookup
 import ./records
 import ./reports
 
@@ -15,8 +18,9 @@ data Options {
 Options is cli.Cli { folder as "FOLDER", command as "COMMAND" }
 
 type Command =
-  | standings  // list each quilter's division in each skill
-  | quilts     // list each quilt's remaining eligibility
+  | standings           // list each quilter's division in each skill
+  | quilts              // list each quilt's remaining eligibility
+  | entry(quilt: Text)  // show a quilt's open classes, and what one more win would change
 
 fn read_ledger(folder: Path) -> Ledger {
   records.load(
@@ -30,6 +34,7 @@ fn answer(ledger: Ledger, command: Command) -> Text {
   match command {
     :standings => reports.standings(ledger)
     :quilts => reports.eligibilities(ledger)
+    :entry(quilt) => advice.explain(Entry(ledger, lookup.find_id(ledger, quilt)))
   }
 }
 

@@ -56,3 +56,47 @@ test "a bad record exits with 1, and a missing file or wrong command with 2" wit
       == refused(1, "ribbons.csv: line 10: 2072 is after the year in the rules")
   })
 }
+
+test "entry gives a shared quilt's classes, and what a win would change" with scenarios {
+  with_example(() => {
+    expect run_command("fair entry 'two sisters'") == printed("""
+      Two Sisters
+      Finished in 2026, with 1 win so far: 2 wins left, through 2031.
+
+      In piecing it enters as Intermediate, the division of Ann Lee.
+        Open: 102 Intermediate piecing
+        One more win, in a class of 3 or more:
+          Ann Lee moves up from Intermediate to Advanced.
+          Bea Cho moves up from Beginner to Intermediate.
+          The quilt has 1 win left.
+        One more win, in a smaller class:
+          Nobody moves up.
+          The quilt has 1 win left.
+
+      In stitching it enters as Beginner, the division of Bea Cho.
+        Open: 201 Beginner stitching
+        One more win, in a class of 3 or more:
+          Nobody moves up.
+          The quilt has 1 win left.
+        One more win, in a smaller class:
+          Nobody moves up.
+          The quilt has 1 win left.
+      """)
+  })
+}
+
+test "entry finds a retired quilt under each of its names, and doesn't guess" with scenarios {
+  with_example(() => {
+    for name in ["Q1", "Harvest Star", "Prairie Dawn"] {
+      expect run_command("fair entry '{name}'") == printed("""
+        Prairie Dawn (formerly Harvest Star)
+        Finished in 2023, with 3 wins so far: retired for its wins.
+        No class is open to it.
+        """)
+    }
+
+    expect run_command("fair entry 'Log Cabin'")
+      == refused(1, "several quilts have been called Log Cabin, so give an id: Q2, Q3")
+    expect run_command("fair entry Rose") == refused(1, "no quilt has the id or name Rose")
+  })
+}

@@ -1,0 +1,33 @@
+// Finds a quilt's record from what a person knows about it.
+import ./ledger { Ledger }
+import ./names { key_of }
+
+pub type NotFound = no_such_quilt(Text) | several_quilts(name: Text, ids: List<Text>)
+
+pub NotFound is Shown {
+  fn text(self) -> Text {
+    match self {
+      :no_such_quilt(name) => "no quilt has the id or name {name}"
+      :several_quilts(name, ids) =>
+        "several quilts have been called {name}, so give an id: {ids.join(", ")}"
+    }
+  }
+}
+
+// Returns the id of the quilt that has this id, or else of the only one that has ever had this
+// name.
+pub fn find_id(ledger: Ledger, id_or_name: Str) -> Text {
+  key = key_of(id_or_name)
+  if ledger.quilts.get(key) is some(quilt) { return quilt.id }
+  ids = ledger.quilts.filter_map((_, quilt) => if quilt.was_ever_called(key) {
+    copy quilt.id
+  } else {
+    none
+  })
+
+  match ids {
+    [] => fail NotFound.no_such_quilt(id_or_name)
+    [id] => id
+    else => fail NotFound.several_quilts(id_or_name, ids)
+  }
+}
