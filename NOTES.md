@@ -13,6 +13,9 @@ SPEC.md leaves these open. Each says what the program does today.
 - **When does a promotion take effect?** At once. A ribbon from earlier in the fair's year counts.
 - **Can a class judge both skills?** No. A Best of Show ribbon has to be recorded under one skill,
   or left out.
+- **What if a quilt comes back under a new name and a new id?** The records can't show that it's the
+  same quilt. Its classes are listed, under a warning that names each other quilt with the same
+  makers and year, or with its name and a maker in common.
 
 ## Rules that must always hold
 1. A win in a class with too few entrants never moves anybody up.

@@ -2,6 +2,7 @@
 import printf
 import ./entries { Entry }
 import ./forecasts { forecast }
+import ./lookup { lookalikes }
 import ./reports { title }
 import ./rules { Level, Ribbon, Skill }
 
@@ -12,6 +13,11 @@ pub fn explain(entry: Entry) -> Text {
     title(quilt),
     "Finished in {quilt.finished}, with {wins} so far: {entry.eligibility()}.",
   ]
+
+  for other in lookalikes(entry.ledger, quilt) {
+    eligibility = other.eligibility(entry.ledger.rules)
+    lines.push("Check that it isn't {other.id}, {title(other)}: {eligibility}.")
+  }
 
   if entry.eligibility() is :retired(_) {
     lines.push("No class is open to it.")

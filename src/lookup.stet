@@ -1,6 +1,7 @@
 // Finds a quilt's record from what a person knows about it.
 import ./ledger { Ledger }
-import ./names { key_of }
+import ./names { NameKey, key_of }
+import ./quilts { Quilt }
 
 pub type NotFound = no_such_quilt(Text) | several_quilts(name: Text, ids: List<Text>)
 
@@ -31,3 +32,20 @@ pub fn find_id(ledger: Ledger, id_or_name: Str) -> Text {
     else => fail NotFound.several_quilts(id_or_name, ids)
   }
 }
+
+// Returns the other quilts that might be this one under another id: those with the same makers and
+// year, and those with a maker in common that have had its name. Only a judge can tell for sure.
+pub fn lookalikes(ledger: Ledger, quilt: Quilt) -> List<Quilt> {
+  name = key_of(quilt.name)
+  makers = quilters(quilt)
+  ledger.quilts.filter_map((_, other) => {
+    if other.id == quilt.id or not other.makers.any((role, _) => makers.has(role.quilter)) {
+      return none
+    }
+
+    is_twin = other.finished == quilt.finished and quilters(other) == makers
+    if is_twin or other.was_ever_called(name) { copy other } else { none }
+  })
+}
+
+fn quilters(quilt: Quilt) -> Set<NameKey> { Set.of(quilt.makers.map((role, _) => role.quilter)) }

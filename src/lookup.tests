@@ -1,4 +1,6 @@
-import ./samples { sample_ledger }
+import ./quilts { Description, Maker }
+import ./rules { Year }
+import ./samples { made_by, piecer, sample_ledger, stitcher }
 
 test "a quilt is found by its id or by any name that it alone has had" {
   var ledger = sample_ledger()
@@ -13,4 +15,18 @@ test "a quilt can't borrow another's record by taking its id for a name" {
   var ledger = sample_ledger()
   ledger.rename("Q1", "Q3")
   expect find_id(ledger, "Q3") == "Q3"
+}
+
+fn lookalike_ids(name: Str, finished: Year, makers: [Maker]) -> List<Text> {
+  var ledger = sample_ledger()
+  ledger.add_quilt(Description { ..made_by(makers, id: "new"), name, finished })
+  lookalikes(ledger, ledger.quilt("new")).map(quilt => copy quilt.id)
+}
+
+test "a lookalike has the same makers and year, or the same name and a maker in common" {
+  expect lookalike_ids("Rose", 2024, [piecer("Ann")]) == ["Q1"]
+  expect lookalike_ids("Rose", 2024, [piecer("Ann"), stitcher("Bea")]) == ["Q3"]
+  expect lookalike_ids("Rose", 2026, [piecer("Ann")]).is_empty()
+  expect lookalike_ids("harvest star", 2026, [piecer("Ann")]) == ["Q1", "Q3"]
+  expect lookalike_ids("Harvest Star", 2024, [piecer("Cy")]).is_empty()
 }

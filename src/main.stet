@@ -6,8 +6,11 @@ import ./advice
 import ./entries { Entry }
 import ./ledger { Ledger }
 import ./lookup
+import ./names { is_blank, names_in }
+import ./quilts { Description, Maker }
 import ./records
 import ./reports
+import ./rules { Skill, Year }
 
 // Works out quilters' divisions and quilts' eligibility from past ribbons.
 data Options {
@@ -18,9 +21,42 @@ data Options {
 Options is cli.Cli { folder as "FOLDER", command as "COMMAND" }
 
 type Command =
-  | standings           // list each quilter's division in each skill
-  | quilts              // list each quilt's remaining eligibility
+  | standings  // list each quilter's division in each skill
+  | quilts  // list each quilt's remaining eligibility
   | entry(quilt: Text)  // show a quilt's open classes, and what one more win would change
+  | new_entry(name: Title, NewQuilt)  // the same, for a quilt that isn't on record
+
+type Title = Text where not is_blank(it), "can't be blank"
+
+data NewQuilt {
+  finished: Year,             // the year that it was finished
+  pieced_by: List<Text>,      // someone who pieced it unpaid
+  stitched_by: List<Text>,    // someone who stitched it unpaid
+  paid_piecer: List<Text>,    // someone who was paid to piece it
+  paid_stitcher: List<Text>,  // someone who was paid to stitch it
+}
+
+NewQuilt is cli.Cli {
+  finished as "--finished YEAR",
+  pieced_by as "--pieced-by NAME",
+  stitched_by as "--stitched-by NAME",
+  paid_piecer as "--paid-piecer NAME",
+  paid_stitcher as "--paid-stitcher NAME"
+}
+
+// A new quilt has no id yet, so its name stands in for one.
+fn NewQuilt.description(self, name: Str) -> Description {
+  makers = makers_in(@pieced_by, :piecing, is_paid: false)
+    + makers_in(@stitched_by, :stitching, is_paid: false)
+    + makers_in(@paid_piecer, :piecing, is_paid: true)
+    + makers_in(@paid_stitcher, :stitching, is_paid: true)
+  Description { id: name, name, finished: @finished, makers }
+}
+
+// As in quilts.csv, one value may hold several names.
+fn makers_in(values: [Text], skill: Skill, is_paid: Bool) -> List<Maker> {
+  values.flat_map(value => names_in(value)).map(name => Maker { name, skill, is_paid })
+}
 
 fn read_ledger(folder: Path) -> Ledger {
   records.load(
@@ -30,11 +66,15 @@ fn read_ledger(folder: Path) -> Ledger {
   )
 }
 
-fn answer(ledger: Ledger, command: Command) -> Text {
+fn answer(take ledger: Ledger, command: Command) -> Text {
   match command {
     :standings => reports.standings(ledger)
     :quilts => reports.eligibilities(ledger)
     :entry(quilt) => advice.explain(Entry(ledger, lookup.find_id(ledger, quilt)))
+    :new_entry(name, quilt) => {
+      ledger.add_quilt(quilt.description(name))
+      advice.explain(Entry(ledger, name))
+    }
   }
 }
 

@@ -100,3 +100,43 @@ test "entry finds a retired quilt under each of its names, and doesn't guess" wi
     expect run_command("fair entry Rose") == refused(1, "no quilt has the id or name Rose")
   })
 }
+
+test "new-entry counts the makers' records, and paid work on the quilt itself" with scenarios {
+  with_example(() => {
+    result = run_command(
+      "fair new-entry Rose --finished 2027"
+        + " --pieced-by 'Eve Park; ann lee' --stitched-by 'Eve Park' --paid-stitcher 'Flo Diaz'"
+    )
+    expect result.exit_code == 0
+    expect result.stdout.lines().filter(line => line.starts_with("In ") or line.contains("Open:"))
+      == [
+        "In piecing it enters as Intermediate, the division of ann lee.",
+        "  Open: 102 Intermediate piecing",
+        "In stitching it enters as Professional, the division of Flo Diaz.",
+        "  Open: 203 Professional stitching",
+      ]
+
+    expect run_command("fair new-entry Top --finished 2027 --paid-piecer 'Eve Park'").stdout
+      .contains("  Open: 103 Master piecing\n")
+  })
+}
+
+test "new-entry warns of a retired quilt that comes back under a new name" with scenarios {
+  with_example(() => {
+    result = run_command("fair new-entry 'Fresh Start' --finished 2023 --pieced-by 'Ann Lee'")
+    expect result.stdout.lines()[2]
+      == "Check that it isn't Q1, Prairie Dawn (formerly Harvest Star): retired for its wins."
+  })
+}
+
+test "new-entry refuses a quilt that can't be new" with scenarios {
+  with_example(() => {
+    expect run_command("fair new-entry Q1 --finished 2027 --pieced-by Ann")
+      == refused(1, "a quilt with the id Q1 is already on record")
+    expect run_command("fair new-entry Rose --finished 2028 --pieced-by Ann")
+      == refused(1, "2028 is after the year in the rules")
+    expect run_command("fair new-entry Rose --finished 2027")
+      == refused(1, "a quilt needs at least one maker")
+    expect run_command("fair new-entry ' ' --finished 2027 --pieced-by Ann").exit_code == 2
+  })
+}

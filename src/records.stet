@@ -2,10 +2,9 @@
 // left it out could put someone in the wrong division.
 import csv
 import json
-import unicode
 import ./contests { Award }
 import ./ledger { Ledger }
-import ./names { is_blank, key_of }
+import ./names { is_blank, key_of, names_in }
 import ./quilts { Description, Maker }
 import ./rules { Positive, Ribbon, Rules, Skill, Year }
 
@@ -114,10 +113,6 @@ fn makers_in(skill: Skill, makers_cell: Str, paid_cell: Str) -> List<Maker> {
   }
 
   everyone.map(name => Maker { name, skill, is_paid: paid.has(key_of(name)) })
-}
-
-fn names_in(cell: Str) -> List<Text> {
-  cell.split(';').filter(name => not is_blank(name)).map(name => copy unicode.trim(name))
 }
 
 fn RibbonRow.award(self) -> Award {
