@@ -1,0 +1,50 @@
+#!/bin/sh
+# Runs each command on far more history than a state has: 100,000 quilts by 20,000 quilters, with
+# 300,000 ribbons.
+set -eu
+
+cat > rules.json <<'END'
+{
+  "year": 2027,
+  "divisions": [{ "name": "Beginner" }, { "name": "Master", "wins": 6 }],
+  "classes": [{ "name": "Novices", "skill": "piecing", "divisions": ["Beginner"] }],
+  "winning_places": 1, "min_entrants": 3,
+  "retire_after_wins": 4, "thin_wins_retire": true, "max_age": 50
+}
+END
+
+# Each quilter pieces five quilts and stitches five. Each quilt has one contested win in piecing, one
+# thin win in piecing, and one contested win in stitching.
+awk 'BEGIN {
+  print "id,name,former_names,finished,pieced_by,stitched_by,paid_for_piecing,paid_for_stitching"
+  for (i = 0; i < 100000; i++)
+    printf "Q%d,Star %d,Rose %d,2000,Zoë %d,Zoë %d,,\n", i, i, i, i % 20000, (i + 1) % 20000
+}' > quilts.csv
+awk 'BEGIN {
+  print "year,fair,class,skill,entrants,place,quilt"
+  for (i = 0; i < 100000; i++) {
+    printf "2001,State Fair,Class %d,piecing,9,1,Q%d\n", i, i
+    printf "2002,State Fair,Class %d,piecing,2,1,Q%d\n", i, i
+    printf "2003,State Fair,Class %d,stitching,9,1,Q%d\n", i, i
+  }
+}' > ribbons.csv
+
+expect_lines() {
+  count=$(grep -c -- "$2" out) || true
+  [ "$count" = "$1" ] || { echo "expected $1 lines with '$2', but got $count"; exit 1; }
+}
+
+"$PROGRAM" . standings > out
+expect_lines 20000 'piecing  *Beginner  *5  *5  1 win$'
+expect_lines 20000 'stitching  *Beginner  *5  *0  1 win$'
+
+"$PROGRAM" . quilts > out
+expect_lines 100000 '1 win left, through 2050$'
+
+"$PROGRAM" . entry 'Rose 99999' > out
+expect_lines 1 '19999 moves up from Beginner to Master'
+expect_lines 2 'The quilt retires'
+
+"$PROGRAM" . new-entry Tulip --finished 2000 --pieced-by 'ZOË 7' --stitched-by 'Zoë 8' > out
+expect_lines 1 'Open: Novices'
+expect_lines 5 "Check that it isn't"
