@@ -48,7 +48,7 @@ pub fn Entry.most_advanced(self, skill: Skill) -> List<Maker> {
 // Returns the classes in this skill that the quilt may enter, in the rules' order.
 pub fn Entry.open_classes(self, skill: Skill) -> List<Class> {
   spec rules = @ledger.rules
-  claim if @eligibility() is :eligible(_, _) and @level(skill) is some(level) {
+  claim if @quilt.eligibility(rules) is :eligible(_, _) and @level(skill) is some(level) {
     name = rules.divisions[level].name
     result == rules.classes.filter(class => class.skill == skill and class.divisions.has(name))
   } else {
@@ -66,6 +66,10 @@ pub fn Entry.open_classes(self, skill: Skill) -> List<Class> {
       }
     }
   }
+
+  // A quilt that has won too much or grown too old is offered nothing.
+  claim if @quilt.wins(rules) >= rules.retire_after_wins { result.is_empty() }
+  claim if rules.year - @quilt.finished > rules.max_age { result.is_empty() }
 
   if @eligibility() is :retired(_) { return [] }
   level = @level(skill) else return []

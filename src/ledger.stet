@@ -67,9 +67,22 @@ pub fn Ledger.quilt(self, id: Str) -> read Quilt {
 }
 
 // Someone with no record has no credit, and so is a beginner.
-pub fn Ledger.credit(self, role: Role) -> Credit { @credits.get(role) else Credit {} }
+pub fn Ledger.credit(self, role: Role) -> Credit {
+  claim result.wins == @quilts.values().sum(quilt => contested_wins(@rules, quilt, role))
+  claim result.is_paid == (@quilts.values().count(quilt => was_paid(quilt, role)) > 0)
 
-pub fn Ledger.level(self, role: Role) -> Level { @rules.level(@credit(role)) }
+  @credits.get(role) else Credit {}
+}
+
+pub fn Ledger.level(self, role: Role) -> Level {
+  spec divisions = @rules.divisions
+  claim result < divisions.size and (result == 0 or divisions[result].is_reached(@credit(role)))
+  claim every higher in result + 1..divisions.size {
+    not divisions[higher].is_reached(@credit(role))
+  }
+
+  @rules.level(@credit(role))
+}
 
 pub fn Ledger.add_quilt(edit self, description: Description) {
   claim if fails { identical(self, old self) }
@@ -102,7 +115,6 @@ fn credit_paid_work(edit credits: Map<Role, Credit>, quilt: Quilt) {
 // Past ribbons stand even if today's rules would have turned the quilt away.
 pub fn Ledger.add_award(edit self, award: Award) {
   claim if fails { identical(self, old self) }
-
   claim identical(@rules, old @rules)
 
   // The ribbon goes on its quilt's record once, and no other record changes.
@@ -143,8 +155,10 @@ pub fn Ledger.add_award(edit self, award: Award) {
 
   // The quilt's history gains a win for just the makers who were credited with one.
   prove every role: Role {
-    contested_wins(@rules, quilt, role) - contested_wins(@rules, before, role)
-      == (@credits.get(role) else Credit {}).wins - (old self).credit(role).wins
+    contested_wins(@rules, quilt, role)
+      == contested_wins(@rules, before, role) + wins_gained(@rules, before, ribbon, role)
+  } by {
+    one_more_ribbon(@rules, before, quilt, ribbon, role)
   }
 
   prove every role: Role { was_paid(quilt, role) == was_paid(before, role) }
@@ -153,12 +167,30 @@ pub fn Ledger.add_award(edit self, award: Award) {
   }
 }
 
+proof fn one_more_ribbon(rules: Rules, before: Quilt, after: Quilt, ribbon: Ribbon, role: Role) {
+  require identical(after.makers, before.makers), after.ribbons == before.ribbons + [ribbon]
+
+  claim contested_wins(rules, after, role)
+    == contested_wins(rules, before, role) + wins_gained(rules, before, ribbon, role)
+}
+
+spec fn wins_gained(rules: Rules, quilt: Quilt, ribbon: Ribbon, role: Role) -> Int {
+  is_judged = quilt.makers.has(role) and role.skill == ribbon.skill
+  if is_judged and rules.is_contested_win(ribbon) { 1 } else { 0 }
+}
+
 fn credit_ribbon(edit credits: Map<Role, Credit>, rules: Rules, quilt: Quilt, ribbon: Ribbon) {
   claim every role: Role {
     before = (old credits).get(role) else Credit {}
     is_judged = quilt.makers.has(role) and role.skill == ribbon.skill
     (credits.get(role) else Credit {})
       == if is_judged { rules.credit_after(before, ribbon) } else { before }
+  }
+
+  claim every role: Role {
+    (before, after) = ((old credits).get(role) else Credit {}, credits.get(role) else Credit {})
+    after.wins == before.wins + wins_gained(rules, quilt, ribbon, role)
+      and after.is_paid == before.is_paid
   }
 
   for role, _ in quilt.makers {

@@ -65,7 +65,12 @@ pub spec fn Quilt.has_record_of(self, other: Quilt) -> Bool {
   @finished == other.finished and identical(@makers, other.makers) and @ribbons == other.ribbons
 }
 
-pub fn Quilt.add_ribbon(edit self, ribbon: Ribbon) { @ribbons.push(ribbon) }
+pub fn Quilt.add_ribbon(edit self, ribbon: Ribbon) {
+  claim @ribbons == old @ribbons + [ribbon]
+  claim identical(@makers, old @makers) and @finished == old @finished
+
+  @ribbons.push(ribbon)
+}
 
 pub fn Quilt.was_ever_called(self, name: NameKey) -> Bool {
   key_of(@name) == name or @former_names.any(former => key_of(former) == name)

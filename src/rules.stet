@@ -57,7 +57,7 @@ pub fn Rules.credit_after(self, credit: Credit, ribbon: Ribbon) -> Credit {
   credit
 }
 
-fn Division.is_reached(self, credit: Credit) -> Bool {
+pub fn Division.is_reached(self, credit: Credit) -> Bool {
   claim result
     == ((@wins is some(needed) and credit.wins >= needed) or (@paid_work and credit.is_paid))
 
