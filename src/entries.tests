@@ -1,5 +1,5 @@
 import ./quilts { Description }
-import ./samples { made_by, piecer, sample_ledger, stitcher }
+import ./samples { award, blue, made_by, piecer, sample_ledger, stitcher }
 
 fn open_to(ledger: Ledger, id: Str) -> List<Text> {
   entry = Entry(ledger, id)
@@ -37,4 +37,12 @@ test "a retired quilt is offered nothing, under any name" {
   ledger.add_quilt(Description { ..made_by([piecer("Cy")], id: "old"), finished: 2021 })
   expect open_to(ledger, each("Q1", "old")).is_empty()
   expect open_to(ledger, "Fresh Start") fails :unknown_quilt("Fresh Start")
+}
+
+test "another apostrophe or an unseen space doesn't make a quilter a beginner again" {
+  var ledger = sample_ledger()
+  ledger.add_quilt(made_by([piecer("Cy O'Neil")], id: "first"))
+  for class in ["Large", "Small"] { ledger.add_award(award("first", blue(:piecing), class)) }
+  ledger.add_quilt(made_by([piecer(each("Cy O‘Neil", "Cy O'Neil\u{200b}"))], id: "new"))
+  expect open_to(ledger, "new") == ["Senior piecing"]
 }

@@ -6,7 +6,23 @@ pub type NameKey = distinct Text
 
 // Two names have the same key if they differ only in case, spacing or the style of an apostrophe.
 pub fn key_of(name: Str) -> NameKey {
-  NameKey(unicode.words(unicode.name_key(name)).join(" ").replace("’", "'"))
+  NameKey(unicode.words(unicode.name_key(with_plain_marks(name))).join(" "))
+}
+
+fn with_plain_marks(name: Str) -> Text {
+  var plain = ""
+  plain.reserve(name.size)
+  for char in name.chars {
+    match char {
+      // What gets typed for an apostrophe, and the Hawaiian ʻokina, which is often typed as one.
+      '’' | '‘' | 'ʼ' | 'ʻ' | '´' | '`' | '′' | '＇' => plain.add("'")
+      // Spaces of no width come along, unseen, when a name is pasted.
+      '\u{200b}' | '\u{2060}' | '\u{feff}' => {}
+      else => plain.push_char(char)
+    }
+  }
+
+  plain
 }
 
 pub fn is_blank(name: Str) -> Bool { unicode.trim(name).is_empty() }
@@ -17,6 +33,8 @@ pub fn names_in(list: Str) -> List<Text> {
 }
 
 expect key_of(" Zoë \u{a0} O’Neil") == key_of("ZOE\u{308} o'neil")
+expect key_of("O{each("’", "‘", "ʼ", "ʻ", "´", "′", "＇", "`")}Neil") == key_of("O'Neil")
+expect key_of("Ann {each("\u{200b}", "\u{2060}", "\u{feff}")} Lee") == key_of("Ann Lee")
 expect key_of("Ann Lee") != key_of("Anne Lee")
 expect is_blank(" \u{a0}") and not is_blank(" a ")
 expect names_in(" Lee, Ann ;; Bea;") == ["Lee, Ann", "Bea"]
