@@ -1,0 +1,148 @@
+// Small generated histories, and the judges' files that describe them.
+import json
+import ./rules { Class, Division, Rules, Skill }
+
+pub const fair_year = 2027
+
+pub type Small = Int where 1 <= it <= 3
+pub type Few = Int where 0 <= it <= 3
+pub type Work = nothing | unpaid | paid
+
+// A division above the first. With no `more_wins`, it's reached by paid work alone.
+pub data Step { more_wins: Small?, paid_work: Bool }
+
+pub type Steps = List<Step> where it.size <= 3
+
+// A class that may be open to several divisions.
+pub data MixedClass { skill: Skill, open_to: Few, also_open_to: [Bool; 4] }
+
+pub data Policy {
+  steps: Steps,
+  mixed_classes: List<MixedClass>,
+  winning_places: Small,
+  min_entrants: Small,
+  retire_after_wins: Small,
+  thin_wins_retire: Bool,
+  max_age: Few,
+}
+
+// A quilt. `work` has each of three people's piecing, and then each one's stitching.
+pub data Piece { age: Few, work: [Work; 6], is_renamed: Bool }
+
+pub data Placing { piece: Size, place: Small }
+
+// One class at a past fair, and the ribbons that it gave.
+pub data Contest { skill: Skill, years_ago: Few, unplaced: Few, placings: List<Placing> }
+
+pub data History { policy: Policy, pieces: List<Piece>, contests: List<Contest> }
+
+pub fn Step.takes_paid_work(self) -> Bool { @paid_work or @more_wins is none }
+
+pub fn Policy.wins_needed(self, level: Int) -> Int? {
+  if level == 0 or @steps[level - 1].more_wins is none { return none }
+  @steps[..level].sum(step => step.more_wins else 0)
+}
+
+// Each division is named after its level. It has a class to itself in each skill.
+pub fn Policy.classes(self) -> List<Class> {
+  var classes = List<Class>()
+  for skill in Skill.all {
+    for level in 0..=@steps.size {
+      classes.push(Class { name: "{skill.name} {level}", skill, divisions: ["{level}"] })
+    }
+  }
+
+  for n, mixed in @mixed_classes {
+    var divisions = List<Text>()
+    for level in reverse 0..=@steps.size {
+      if level == min(mixed.open_to, @steps.size) or mixed.also_open_to[level] {
+        divisions.push("{level}")
+      }
+    }
+
+    classes.push(Class { name: "mixed {n}", skill: mixed.skill, divisions })
+  }
+
+  classes
+}
+
+pub fn Piece.work_of(self, person: Int, skill: Skill) -> Work { @work[Int(skill) * 3 + person] }
+
+pub fn Piece.makers(self, skill: Skill) -> List<Int> {
+  [0, 1, 2].filter(person => @work_of(person, skill) != :nothing)
+}
+
+pub fn Contest.entrants(self) -> Int {
+  max(@placings.size, @placings.map(placing => Int(placing.place)).max() else 1) + @unplaced
+}
+
+// Mends what a ledger would refuse: a quilt with no maker, and a ribbon that's for no quilt, for
+// work that nobody did, a quilt's second in a class, or from before the quilt was finished.
+pub fn History.possible(self) -> History {
+  pieces = @pieces.filter(piece => piece.work.any(work => work != :nothing))
+  contests = @contests.map(drawn => {
+    var contest = Contest { ..drawn, placings: [] }
+    for placing in drawn.placings {
+      if pieces.is_empty() { break }
+      id = placing.piece % pieces.size
+      if pieces[id].makers(contest.skill).is_empty() { continue }
+      if contest.placings.any(earlier => earlier.piece == id) { continue }
+      contest.placings.push(Placing { ..placing, piece: id })
+      contest.years_ago = min(contest.years_ago, pieces[id].age)
+    }
+
+    contest
+  })
+
+  History { policy: @policy, pieces, contests }
+}
+
+pub fn History.rules_json(self) -> Text {
+  var divisions: List<Division> = [Division { name: "0" }]
+  for at, step in @policy.steps {
+    wins = @policy.wins_needed(at + 1)
+    divisions.push(Division { name: "{at + 1}", wins, paid_work: step.takes_paid_work() })
+  }
+
+  json.encode(Rules {
+    year: fair_year,
+    divisions,
+    classes: @policy.classes(),
+    winning_places: @policy.winning_places,
+    min_entrants: @policy.min_entrants,
+    retire_after_wins: @policy.retire_after_wins,
+    thin_wins_retire: @policy.thin_wins_retire,
+    max_age: @policy.max_age,
+  })
+}
+
+pub fn History.quilts_csv(self) -> Text {
+  var text =
+    "id,name,former_names,finished," + "pieced_by,paid_for_piecing,stitched_by,paid_for_stitching\n"
+  for id, piece in @pieces {
+    former_names = if piece.is_renamed { "Rose {id};Tulip {id}" } else { "" }
+    text.add("{id},Star,{former_names},{fair_year - piece.age}")
+    for skill in Skill.all {
+      paid = piece.makers(skill).filter(person => piece.work_of(person, skill) == :paid)
+      text.add(",{piece.makers(skill).map(person => "P{person}").join(";")}")
+      text.add(",{paid.map(person => "p{person}").join(";")}")
+    }
+
+    text.add("\n")
+  }
+
+  text
+}
+
+// Two fairs use the same names for their classes.
+pub fn History.ribbons_csv(self) -> Text {
+  var text = "year,fair,class,skill,entrants,place,quilt\n"
+  for n, contest in @contests {
+    for placing in contest.placings {
+      text.add("{fair_year - contest.years_ago},Fair {n % 2},Class {n / 2},{contest.skill.name},")
+      text.add("{contest.entrants()},{placing.place},{placing.piece}\n")
+    }
+  }
+
+  text
+}
