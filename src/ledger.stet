@@ -11,6 +11,8 @@ pub type Ledger {
   credits: Map<Role, Credit> = Map(),
   contests: Contests = Contests.new(),
 }
+  // Each quilt is filed under its own id.
+  claim every id, quilt in @quilts { key_of(quilt.id) == id }
   // A quilter's wins in a skill are the contested wins in that skill of the quilts on which they
   // did that work.
   claim every role: Role {
@@ -85,10 +87,28 @@ pub fn Ledger.level(self, role: Role) -> Level {
 }
 
 pub fn Ledger.add_quilt(edit self, description: Description) {
+  claim succeeds == (old self).can_add_quilt(description)
   claim if fails { identical(self, old self) }
+  claim identical(@rules, old @rules)
+
+  // The described quilt goes on record under its id, and no other does.
+  claim if succeeds {
+    @quilts.get(key_of(description.id)) is some(added) and added.is_new_from(description)
+  }
+
+  claim every id, _ in @quilts { id == key_of(description.id) or (old @quilts).has(id) }
 
   // No quilt's record is replaced.
   claim every id, quilt in old @quilts { identical(@quilts.get(id), quilt) }
+
+  // Someone is newly counted as paid just if the description says so, and nobody's wins change.
+  claim if succeeds {
+    every role: Role {
+      before = (old self).credit(role)
+      is_paid_here = any maker in description.makers { maker.role() == role and maker.is_paid }
+      @credit(role) == Credit { ..before, is_paid: before.is_paid or is_paid_here }
+    }
+  }
 
   id = key_of(description.id)
   if is_blank(description.id) { fail Refusal.blank_id }
@@ -98,6 +118,13 @@ pub fn Ledger.add_quilt(edit self, description: Description) {
 
   credit_paid_work(edit @credits, quilt)
   @quilts[id] = quilt
+}
+
+pub spec fn Ledger.can_add_quilt(self, description: Description) -> Bool {
+  not is_blank(description.id)
+    and not @quilts.has(key_of(description.id))
+    and description.finished <= @rules.year
+    and description.is_complete()
 }
 
 fn credit_paid_work(edit credits: Map<Role, Credit>, quilt: Quilt) {

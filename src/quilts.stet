@@ -9,7 +9,11 @@ pub data Description { id: Text, name: Text, finished: Year, makers: List<Maker>
 // One quilter in one skill. Credit and divisions belong to these.
 pub data Role { quilter: NameKey, skill: Skill }
 
-pub fn Maker.role(self) -> Role { Role { quilter: key_of(@name), skill: @skill } }
+pub fn Maker.role(self) -> Role {
+  claim result.quilter == key_of(@name) and result.skill == @skill
+
+  Role { quilter: key_of(@name), skill: @skill }
+}
 
 pub type Quilt {
   pub readonly id: Text,
@@ -19,6 +23,8 @@ pub type Quilt {
   pub readonly makers: Map<Role, Maker>,
   pub readonly ribbons: List<Ribbon> = [],
 }
+  // Each maker is filed under their own name and skill.
+  claim every role, maker in @makers { maker.role() == role }
 
 pub table Flaw | message: Str {
   blank_name   | "a quilt's name can't be blank"
@@ -32,9 +38,8 @@ pub Flaw is Shown {
 
 // Someone who is listed twice for a skill is one maker, who was paid if either listing says so.
 pub fn Quilt.new(description: Description) -> Quilt {
-  claim if succeeds {
-    result.ribbons.is_empty() and result.finished == description.finished
-  }
+  claim succeeds == description.is_complete()
+  claim if succeeds { result.is_new_from(description) }
 
   if is_blank(description.name) { fail Flaw.blank_name }
   if description.makers.is_empty() { fail Flaw.no_maker }
@@ -46,6 +51,36 @@ pub fn Quilt.new(description: Description) -> Quilt {
   }
 
   Quilt { id: description.id, name: description.name, finished: description.finished, makers }
+}
+
+pub spec fn Description.is_complete(self) -> Bool {
+  not is_blank(@name) and @makers.size > 0 and every maker in @makers { not is_blank(maker.name) }
+}
+
+// It's the quilt that was described, and has no past yet.
+pub spec fn Quilt.is_new_from(self, description: Description) -> Bool {
+  @id == description.id
+    and @name == description.name
+    and @finished == description.finished
+    and @former_names.is_empty()
+    and @ribbons.is_empty()
+    and @has_all_of(description.makers)
+    and @has_none_but(description.makers)
+}
+
+// No maker was left out, and no paid work.
+pub spec fn Quilt.has_all_of(self, described: [Maker]) -> Bool {
+  every maker in described {
+    @makers.get(maker.role()) is some(listed) and (listed.is_paid or not maker.is_paid)
+  }
+}
+
+// No maker was made up, and no paid work.
+pub spec fn Quilt.has_none_but(self, described: [Maker]) -> Bool {
+  every role, listed in @makers {
+    (any maker in described { maker.role() == role and maker.name == listed.name })
+      and (not listed.is_paid or any maker in described { maker.role() == role and maker.is_paid })
+  }
 }
 
 pub fn Quilt.rename(edit self, name: Str) {
