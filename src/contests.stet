@@ -6,11 +6,43 @@ import ./rules { Positive, Ribbon, Skill, Year }
 // A ribbon that a quilt took in one class at one fair. `quilt` is the quilt's id.
 pub data Award { quilt: Text, year: Year, fair: Text, class: Text, ribbon: Ribbon }
 
-data ContestKey { year: Year, fair: NameKey, class: NameKey }
+pub data ContestKey { year: Year, fair: NameKey, class: NameKey }
 
 data Contest { skill: Skill, entrants: Positive, placed: Set<NameKey> = Set() }
 
-pub type Contests { by_key: Map<ContestKey, Contest> = Map() }
+// An award, with its names as they're compared.
+pub data Placing { contest: ContestKey, quilt: NameKey, ribbon: Ribbon }
+
+pub type Contests {
+  by_key: Map<ContestKey, Contest> = Map(),
+  pub readonly accepted: ProofOnly<List<Placing>> = proof_only([]),
+}
+  // No quilt has two ribbons in one class.
+  claim every later, placing in @accepted {
+    every earlier in @accepted[..later] {
+      earlier.contest != placing.contest or earlier.quilt != placing.quilt
+    }
+  }
+  // `by_key` sums up the accepted awards, and holds nothing else.
+  claim every placing in @accepted {
+    @by_key.get(placing.contest) is some(contest)
+      and contest.skill == placing.ribbon.skill
+      and contest.entrants == placing.ribbon.entrants
+      and contest.placed.has(placing.quilt)
+  }
+  claim every key, contest in @by_key {
+    every quilt in contest.placed {
+      any placing in @accepted { placing.contest == key and placing.quilt == quilt }
+    }
+  }
+  claim every key: ContestKey {
+    ribbons = @accepted.count(placing => placing.contest == key)
+    if @by_key.get(key) is some(contest) {
+      ribbons == contest.placed.size and 1 <= ribbons <= contest.entrants
+    } else {
+      ribbons == 0
+    }
+  }
 
 pub table Conflict | message: Str {
   unnamed          | "a ribbon needs the names of its fair and its class"
@@ -25,7 +57,32 @@ pub Conflict is Shown {
   fn text(self) -> Text { @message }
 }
 
-pub fn Contests.new() -> Contests { Contests {} }
+pub fn Contests.new() -> Contests {
+  claim result.accepted.is_empty()
+
+  Contests {}
+}
+
+pub spec fn Award.placing(self) -> Placing {
+  contest = ContestKey { year: @year, fair: key_of(@fair), class: key_of(@class) }
+  Placing { contest, quilt: key_of(@quilt), ribbon: @ribbon }
+}
+
+// The award makes sense by itself, and beside the earlier ones in its class.
+pub spec fn Award.is_consistent_with(self, earlier: [Placing]) -> Bool {
+  new = @placing()
+  not is_blank(@fair)
+    and not is_blank(@class)
+    and @ribbon.place <= @ribbon.entrants
+    and earlier.count(other => other.contest == new.contest) < @ribbon.entrants
+    and every other in earlier {
+      if other.contest == new.contest {
+        other.quilt != new.quilt
+          and other.ribbon.skill == @ribbon.skill
+          and other.ribbon.entrants == @ribbon.entrants
+      }
+    }
+}
 
 fn Award.contest_key(self) -> ContestKey {
   ContestKey { year: @year, fair: key_of(@fair), class: key_of(@class) }
@@ -41,6 +98,8 @@ fn Contest.conflict(self, quilt: NameKey, ribbon: Ribbon) -> Conflict? {
 }
 
 pub fn Contests.add(edit self, award: Award) {
+  claim succeeds == award.is_consistent_with(old @accepted)
+  claim if succeeds { @accepted == old @accepted + [award.placing()] }
   claim if fails { identical(self, old self) }
 
   ribbon = award.ribbon
@@ -53,4 +112,5 @@ pub fn Contests.add(edit self, award: Award) {
   edit contest =
     @by_key.get_or_insert(key, Contest { skill: ribbon.skill, entrants: ribbon.entrants })
   _ = contest.placed.add(quilt)
+  @accepted = proof_only(@accepted + [Placing { contest: key, quilt, ribbon }])
 }

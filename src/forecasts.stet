@@ -52,6 +52,7 @@ fn level_after(ledger: Ledger, role: Role, ribbon: Ribbon) -> Level {
 // The next two are here to be proved. They say that a forecast is just what recording the award
 // does, to any quilter and to the quilt.
 pub fn promotions_come_true(ledger: Ledger, award: Award, role: Role) -> Bool {
+  claim succeeds == ledger.can_add_award(award)
   claim if succeeds { result }
 
   expected = forecast(Entry(ledger, award.quilt), award.ribbon)
@@ -63,6 +64,7 @@ pub fn promotions_come_true(ledger: Ledger, award: Award, role: Role) -> Bool {
 }
 
 pub fn eligibility_comes_true(ledger: Ledger, award: Award) -> Bool {
+  claim succeeds == ledger.can_add_award(award)
   claim if succeeds { result }
 
   expected = forecast(Entry(ledger, award.quilt), award.ribbon)

@@ -9,10 +9,16 @@ pub type Ledger {
   pub readonly rules: Rules,
   pub readonly quilts: Map<NameKey, Quilt> = Map(),  // by id
   credits: Map<Role, Credit> = Map(),
-  contests: Contests = Contests.new(),
+  pub readonly contests: Contests = Contests.new(),
 }
   // Each quilt is filed under its own id.
   claim every id, quilt in @quilts { key_of(quilt.id) == id }
+  // A quilt's ribbons are those of the awards that were accepted for it, once each.
+  claim every id, quilt in @quilts {
+    quilt.ribbons
+      == @contests.accepted.filter(placing => placing.quilt == id).map(placing => placing.ribbon)
+  }
+  claim every placing in @contests.accepted { @quilts.has(placing.quilt) }
   // A quilter's wins in a skill are the contested wins in that skill of the quilts on which they
   // did that work.
   claim every role: Role {
@@ -89,7 +95,7 @@ pub fn Ledger.level(self, role: Role) -> Level {
 pub fn Ledger.add_quilt(edit self, description: Description) {
   claim succeeds == (old self).can_add_quilt(description)
   claim if fails { identical(self, old self) }
-  claim identical(@rules, old @rules)
+  claim identical(@rules, old @rules) and identical(@contests, old @contests)
 
   // The described quilt goes on record under its id, and no other does.
   claim if succeeds {
@@ -141,8 +147,14 @@ fn credit_paid_work(edit credits: Map<Role, Credit>, quilt: Quilt) {
 
 // Past ribbons stand even if today's rules would have turned the quilt away.
 pub fn Ledger.add_award(edit self, award: Award) {
+  claim succeeds == (old self).can_add_award(award)
   claim if fails { identical(self, old self) }
   claim identical(@rules, old @rules)
+  claim if succeeds {
+    @contests.accepted == old @contests.accepted + [award.placing()]
+  }
+
+  claim every id, _ in @quilts { (old @quilts).has(id) }
 
   // The ribbon goes on its quilt's record once, and no other record changes.
   claim if succeeds {
@@ -192,6 +204,13 @@ pub fn Ledger.add_award(edit self, award: Award) {
   prove every role: Role {
     (@credits.get(role) else Credit {}).is_paid == (old self).credit(role).is_paid
   }
+}
+
+pub spec fn Ledger.can_add_award(self, award: Award) -> Bool {
+  @quilts.get(key_of(award.quilt)) is some(quilt)
+    and quilt.finished <= award.year <= @rules.year
+    and (any role, _ in quilt.makers { role.skill == award.ribbon.skill })
+    and award.is_consistent_with(@contests.accepted)
 }
 
 proof fn one_more_ribbon(rules: Rules, before: Quilt, after: Quilt, ribbon: Ribbon, role: Role) {
