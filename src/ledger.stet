@@ -164,6 +164,7 @@ pub fn Ledger.add_award(edit self, award: Award) {
         and now.ribbons == before.ribbons + added
         and now.finished == before.finished
         and identical(now.makers, before.makers)
+        and now.has_names_of(before)
     }
   }
 
@@ -246,13 +247,37 @@ fn credit_ribbon(edit credits: Map<Role, Credit>, rules: Rules, quilt: Quilt, ri
 }
 
 pub fn Ledger.rename(edit self, id: Str, name: Str) {
+  claim succeeds == ((old @quilts).has(key_of(id)) and not is_blank(name))
+  claim if fails { identical(self, old self) }
+
+  // The quilt with this id takes the name, and no other quilt is touched or added.
+  claim if succeeds {
+    every key, before in old @quilts {
+      @quilts.get(key) is some(now)
+        and if key == key_of(id) {
+          now.name == name and now.former_names == before.former_names + [before.name]
+        } else {
+          identical(now, before)
+        }
+    }
+  }
+
+  claim every key, _ in @quilts { (old @quilts).has(key) }
+
+  // No quilt sheds a name that it has had.
+  claim every key, before in old @quilts {
+    every called: NameKey {
+      if before.was_ever_called(called) { @quilts[key].was_ever_called(called) }
+    }
+  }
+
   // Renaming changes no quilt's record and nobody's credit.
   claim every key, quilt in old @quilts {
     @quilts.get(key) is some(now) and now.has_record_of(quilt)
   }
 
   claim every role: Role { @credit(role) == (old self).credit(role) }
-  claim identical(@rules, old @rules)
+  claim identical(@rules, old @rules) and identical(@contests, old @contests)
 
   edit quilt = @quilts.get(key_of(id)) else fail Refusal.unknown_quilt(id)
   quilt.rename(name)

@@ -18,6 +18,30 @@ pub NotFound is Shown {
 // Returns the id of the quilt that has this id, or else of the only one that has ever had this
 // name.
 pub fn find_id(ledger: Ledger, id_or_name: Str) -> Text {
+  spec wanted = key_of(id_or_name)
+  claim if ledger.quilts.has(wanted) { succeeds and key_of(result) == wanted }
+
+  // A quilt is found by each name that it has had, or else listed among those that share it.
+  claim every id, quilt in ledger.quilts {
+    if not ledger.quilts.has(wanted) and quilt.was_ever_called(wanted) {
+      if succeeds {
+        key_of(result) == id
+      } else {
+        fails NotFound.several_quilts(_, listed) and listed.has(quilt.id)
+      }
+    }
+  }
+
+  claim if fails NotFound.several_quilts(_, _) {
+    ledger.quilts.values().count(quilt => quilt.was_ever_called(wanted)) >= 2
+  }
+
+  // It never answers with some other quilt.
+  claim if succeeds {
+    ledger.quilts.get(key_of(result)) is some(quilt)
+      and (key_of(quilt.id) == wanted or quilt.was_ever_called(wanted))
+  }
+
   key = key_of(id_or_name)
   if ledger.quilts.get(key) is some(quilt) { return quilt.id }
   ids = ledger.quilts.filter_map((_, quilt) => if quilt.was_ever_called(key) {
@@ -25,6 +49,10 @@ pub fn find_id(ledger: Ledger, id_or_name: Str) -> Text {
   } else {
     none
   })
+
+  prove every _, quilt in ledger.quilts {
+    if quilt.was_ever_called(key) { ids.has(quilt.id) }
+  }
 
   match ids {
     [] => fail NotFound.no_such_quilt(id_or_name)

@@ -86,6 +86,7 @@ pub spec fn Quilt.has_none_but(self, described: [Maker]) -> Bool {
 pub fn Quilt.rename(edit self, name: Str) {
   claim @has_record_of(old self)
   claim fails == is_blank(name)
+  claim if fails { identical(self, old self) }
   claim if succeeds {
     @name == name and @former_names == old @former_names + [old @name]
   }
@@ -97,17 +98,27 @@ pub fn Quilt.rename(edit self, name: Str) {
 
 // Everything but the names is the same.
 pub spec fn Quilt.has_record_of(self, other: Quilt) -> Bool {
-  @finished == other.finished and identical(@makers, other.makers) and @ribbons == other.ribbons
+  @id == other.id
+    and @finished == other.finished
+    and identical(@makers, other.makers)
+    and @ribbons == other.ribbons
+}
+
+pub spec fn Quilt.has_names_of(self, other: Quilt) -> Bool {
+  @id == other.id and @name == other.name and @former_names == other.former_names
 }
 
 pub fn Quilt.add_ribbon(edit self, ribbon: Ribbon) {
   claim @ribbons == old @ribbons + [ribbon]
   claim identical(@makers, old @makers) and @finished == old @finished
+  claim @has_names_of(old self)
 
   @ribbons.push(ribbon)
 }
 
 pub fn Quilt.was_ever_called(self, name: NameKey) -> Bool {
+  claim result == (key_of(@name) == name or any former in @former_names { key_of(former) == name })
+
   key_of(@name) == name or @former_names.any(former => key_of(former) == name)
 }
 
