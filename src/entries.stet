@@ -39,6 +39,20 @@ pub fn Entry.level(self, skill: Skill) -> Level? {
 
 // Returns the makers whose division sets the quilt's level in this skill.
 pub fn Entry.most_advanced(self, skill: Skill) -> List<Maker> {
+  // Each is one of its makers in this skill, and is in the division that it enters.
+  claim every maker in result {
+    @quilt.makers.get(maker.role()) == maker
+      and maker.skill == skill
+      and @ledger.level(maker.role()) == @level(skill)
+  }
+
+  // Everyone who ties is named, once, and somebody is if anybody did that work.
+  claim every role, maker in @quilt.makers {
+    if role.skill == skill and @ledger.level(role) == @level(skill) { result.count_of(maker) == 1 }
+  }
+
+  claim result.is_empty() == not @quilt.has_maker_for(skill)
+
   level = @level(skill)
   @quilt.makers.filter_map((role, maker) => {
     if role.skill == skill and @ledger.level(role) == level { maker } else { none }

@@ -2,6 +2,7 @@
 import ./contests { Award }
 import ./entries { Entry }
 import ./ledger { Ledger, Refusal }
+import ./names { key_of }
 import ./quilts { Eligibility, Role }
 import ./rules { Level, Ribbon }
 
@@ -12,6 +13,21 @@ pub data Forecast { promotions: Map<Role, Promotion>, eligibility: Eligibility }
 
 pub fn forecast(entry: Entry, ribbon: Ribbon) -> Forecast {
   claim fails == not entry.quilt.has_maker_for(ribbon.skill)
+
+  // Each promotion names the quilter that it's for, as this quilt's record spells them.
+  claim if succeeds {
+    every role, promotion in result.promotions {
+      key_of(promotion.name) == role.quilter
+        and entry.quilt.makers.get(role) is some(maker)
+        and promotion.name == maker.name
+        and maker.skill == ribbon.skill
+    }
+  }
+
+  // Nobody is told that a thin class would move them up.
+  claim if succeeds and ribbon.entrants < entry.ledger.rules.min_entrants {
+    result.promotions.is_empty()
+  }
 
   if not entry.quilt.has_maker_for(ribbon.skill) { fail Refusal.no_maker_for(ribbon.skill) }
   var quilt = copy entry.quilt
@@ -32,6 +48,10 @@ fn promotions(entry: Entry, ribbon: Ribbon) -> Map<Role, Promotion> {
     } else {
       not is_judged or to == from
     }
+  }
+
+  claim every role, promotion in result {
+    entry.quilt.makers.get(role) is some(maker) and promotion.name == maker.name
   }
 
   var found = Map<Role, Promotion>()
