@@ -81,6 +81,13 @@ pub fn Entry.open_classes(self, skill: Skill) -> List<Class> {
     }
   }
 
+  // In a class that's for beginners alone, everyone who did the judged work is a beginner.
+  claim every class in result {
+    if every name in class.divisions { name == rules.divisions[0].name } {
+      every role, _ in @quilt.makers { role.skill != class.skill or @ledger.level(role) == 0 }
+    }
+  }
+
   // A quilt that has won too much or grown too old is offered nothing.
   claim if @quilt.wins(rules) >= rules.retire_after_wins { result.is_empty() }
   claim if rules.year - @quilt.finished > rules.max_age { result.is_empty() }

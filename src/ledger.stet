@@ -11,6 +11,7 @@ pub type Ledger {
   credits: Map<Role, Credit> = Map(),
   pub readonly contests: Contests = Contests.new(),
 }
+  claim @rules.is_valid()
   // Each quilt is filed under its own id.
   claim every id, quilt in @quilts { key_of(quilt.id) == id }
   // A quilt's ribbons are those of the awards that were accepted for it, once each.
@@ -66,6 +67,11 @@ pub Refusal is Shown {
 }
 
 pub fn Ledger.new(take rules: Rules) -> Ledger {
+  claim succeeds == (old rules).is_valid()
+  claim if succeeds {
+    identical(result.rules, old rules) and result.quilts.is_empty()
+  }
+
   rules.validate()
   Ledger { rules }
 }

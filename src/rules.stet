@@ -108,8 +108,31 @@ pub Mistake is Shown {
   }
 }
 
+pub spec fn Rules.is_valid(self) -> Bool {
+  are_valid(@divisions) and every at, class in @classes {
+    (every earlier in @classes[..at] { earlier.name != class.name })
+      and class.divisions.size > 0
+      and every name in class.divisions {
+        any division in @divisions { division.name == name }
+      }
+  }
+}
+
+// The first asks for nothing. Each later one has its own name, and asks for more wins than those
+// before it, or for paid work alone.
+spec fn are_valid(divisions: Divisions) -> Bool {
+  divisions[0].wins is none and not divisions[0].paid_work and every at in 1..divisions.size {
+    division = divisions[at]
+    (division.wins is not none or division.paid_work) and every lower in divisions[..at] {
+      lower.name != division.name and if division.wins is some(wins) { wins > (lower.wins else 0) }
+    }
+  }
+}
+
 // Fails with the first Mistake in the rules, if they have one.
 pub fn Rules.validate(self) {
+  claim succeeds == @is_valid()
+
   validate_divisions(@divisions)
   var names = Set<Text>()
   for class in @classes {
@@ -124,13 +147,26 @@ pub fn Rules.validate(self) {
 }
 
 fn validate_divisions(divisions: Divisions) {
+  claim succeeds == are_valid(divisions)
+
   first = divisions[0]
   if first.wins is not none or first.paid_work {
     fail Mistake.first_division_has_condition(first.name)
   }
 
   var names = Set.of([first.name]), most_wins = 0
-  for division in divisions[1..] {
+  for at in 1..divisions.size {
+    invariant every lower in divisions[..at] {
+      names.has(lower.name) and (lower.wins else 0) <= most_wins
+    }
+
+    invariant every name in names {
+      any lower in divisions[..at] { lower.name == name }
+    }
+
+    invariant any lower in divisions[..at] { (lower.wins else 0) == most_wins }
+
+    division = divisions[at]
     if not names.add(division.name) { fail Mistake.repeated_division(division.name) }
     is_reachable = if division.wins is some(wins) { wins > most_wins } else { division.paid_work }
     if not is_reachable { fail Mistake.unreachable_division(division.name) }
