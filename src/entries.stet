@@ -17,7 +17,14 @@ pub fn Entry.new(ledger: Ledger, id: Str) -> Entry {
   Entry { ledger, quilt: ledger.quilt(id) }
 }
 
-pub fn Entry.eligibility(self) -> Eligibility { @quilt.eligibility(@ledger.rules) }
+pub fn Entry.eligibility(self) -> Eligibility {
+  spec rules = @ledger.rules
+  claim (result is :retired(_))
+    == (@quilt.wins(rules) >= rules.retire_after_wins
+      or rules.year - @quilt.finished > rules.max_age)
+
+  @quilt.eligibility(@ledger.rules)
+}
 
 // Returns the level of the most advanced maker in this skill, or none if nobody did that work.
 pub fn Entry.level(self, skill: Skill) -> Level? {

@@ -69,6 +69,19 @@ fn level_after(ledger: Ledger, role: Role, ribbon: Ribbon) -> Level {
   ledger.rules.level(ledger.rules.credit_after(ledger.credit(role), ribbon))
 }
 
+// A judge is shown one win in a contested class and one in a thin class. Each stands for every win
+// of its kind, whatever the place and the size of the class.
+pub proof fn wins_are_alike(entry: Entry, a: Ribbon, b: Ribbon, role: Role) {
+  spec rules = entry.ledger.rules
+
+  require a.skill == b.skill, entry.quilt.has_maker_for(a.skill)
+  require a.place <= rules.winning_places, b.place <= rules.winning_places
+  require (a.entrants < rules.min_entrants) == (b.entrants < rules.min_entrants)
+
+  claim forecast(entry, a).promotions.get(role) == forecast(entry, b).promotions.get(role)
+  claim forecast(entry, a).eligibility == forecast(entry, b).eligibility
+}
+
 // The next two are here to be proved. They say that a forecast is just what recording the award
 // does, to any quilter and to the quilt.
 pub fn promotions_come_true(ledger: Ledger, award: Award, role: Role) -> Bool {

@@ -159,6 +159,7 @@ pub fn Quilt.wins(self, rules: Rules) -> Size {
 pub fn Quilt.eligibility(self, rules: Rules) -> Eligibility {
   claim (result is :retired(_))
     == (@wins(rules) >= rules.retire_after_wins or rules.year - @finished > rules.max_age)
+  claim (result is :retired(:won_too_much)) == (@wins(rules) >= rules.retire_after_wins)
   claim if result is :eligible(wins_left, last_year) {
     @wins(rules) + wins_left == rules.retire_after_wins and last_year - @finished == rules.max_age
   }

@@ -76,6 +76,14 @@ pub fn Rules.level(self, credit: Credit) -> Level {
 
 // Returns how many more contested wins bring a promotion, or none if no number of them would.
 pub fn Rules.wins_to_move_up(self, credit: Credit) -> Int? {
+  claim if result is some(needed) { needed >= 1 }
+  claim every later: Credit {
+    if later.wins >= credit.wins and later.is_paid == credit.is_paid {
+      (@level(later) > @level(credit))
+        == (result is some(needed) and later.wins - credit.wins >= needed)
+    }
+  }
+
   higher = @divisions[@level(credit) + 1..]
   (try higher.filter_map(division => division.wins).min()) - credit.wins
 }
