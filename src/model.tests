@@ -1,12 +1,15 @@
 // Compares the library's answers, on generated histories, with a slow model that's written from the
 // spec.
+import ./advice
 import ./entries { Entry }
 import ./forecasts { forecast }
-import ./histories { Contest, Few, History, Placing, Small }
+import ./histories { Contest, Few, History, Placing, Small, fair_year }
 import ./ledger { Ledger }
+import ./lookup
 import ./names { key_of }
 import ./quilts { Role }
 import ./records
+import ./reports
 import ./rules { Ribbon, Skill }
 
 data Win { piece: Int, skill: Skill, is_thin: Bool }
@@ -33,8 +36,8 @@ fn was_paid(history: History, person: Int, skill: Skill) -> Bool {
   history.pieces.any(piece => piece.work_of(person, skill) == :paid)
 }
 
-fn model_level(history: History, person: Int, skill: Skill) -> Int {
-  wins = wins_of(history, person, skill).count(win => not win.is_thin)
+fn model_level(history: History, person: Int, skill: Skill, more_wins: Int = 0) -> Int {
+  wins = wins_of(history, person, skill).count(win => not win.is_thin) + more_wins
   var level = 0
   for at, step in history.policy.steps {
     if step.takes_paid_work() and was_paid(history, person, skill) { level = at + 1 }
@@ -44,11 +47,17 @@ fn model_level(history: History, person: Int, skill: Skill) -> Int {
   level
 }
 
-fn model_is_retired(history: History, id: Int) -> Bool {
-  policy = history.policy
+fn model_quilt_wins(history: History, id: Int) -> Int {
   wins = all_wins(history).filter(win => win.piece == id)
-  excused = wins.count(win => win.is_thin and not policy.thin_wins_retire)
-  history.pieces[id].age > policy.max_age or wins.size - excused >= policy.retire_after_wins
+  wins.size - wins.count(win => win.is_thin and not history.policy.thin_wins_retire)
+}
+
+fn model_wins_left(history: History, id: Int) -> Int {
+  history.policy.retire_after_wins - model_quilt_wins(history, id)
+}
+
+fn model_is_retired(history: History, id: Int) -> Bool {
+  history.pieces[id].age > history.policy.max_age or model_wins_left(history, id) <= 0
 }
 
 fn model_classes(history: History, id: Int, skill: Skill) -> List<Text> {
@@ -105,5 +114,118 @@ test "forecasts match the model" (drawn: History, judged: Skill, place: Small, u
         expect move == if from == to { none } else { (from, to) }
       }
     }
+  }
+}
+
+fn model_standings(history: History) -> List<Text> {
+  var rows = List<Text>()
+  for person in 0..3 {
+    if not history.pieces.any(piece => Skill.all.any(skill => piece.makers(skill).has(person))) {
+      continue
+    }
+
+    for skill in Skill.all {
+      level = model_level(history, person, skill)
+      note = if was_paid(history, person, skill) { " (paid work)" } else { "" }
+      wins = wins_of(history, person, skill)
+      thin = wins.count(win => win.is_thin)
+
+      // No generated division asks for more than nine wins.
+      needed = [1, 2, 3, 4, 5, 6, 7, 8, 9].first_where(
+        more => model_level(history, person, skill, more) > level
+      )
+      moves_up = needed.map(more => more.with_noun("win")) else "-"
+      rows.push("P{person} {skill.name} {level}{note} {wins.size - thin} {thin} {moves_up}")
+    }
+  }
+
+  rows
+}
+
+fn model_title(history: History, id: Int) -> Text {
+  if history.pieces[id].is_renamed { "Star (formerly Rose {id}; Tulip {id})" } else { "Star" }
+}
+
+fn model_eligibility(history: History, id: Int) -> Text {
+  wins_left = model_wins_left(history, id)
+  years_left = history.policy.max_age - history.pieces[id].age
+  if wins_left <= 0 { return "retired for its wins" }
+  if years_left < 0 { return "retired for its age" }
+  "{wins_left.with_noun("win")} left, through {fair_year + years_left}"
+}
+
+// Leaves out a table's heading and padding.
+fn rows_of(printed: Str) -> List<Text> {
+  printed.lines()[1..].map(row => row.words().list().join(" "))
+}
+
+test "the printed tables match the model" (drawn: History) {
+  history = drawn.possible()
+  ledger = load(history)
+  expect rows_of(reports.standings(ledger)) == model_standings(history)
+  expect rows_of(reports.eligibilities(ledger)) == List.filled_by(history.pieces.size, id => {
+    "{id} {model_title(history, id)} {fair_year - history.pieces[id].age} "
+      + "{model_quilt_wins(history, id)} {model_eligibility(history, id)}"
+  })
+}
+
+fn model_changes(history: History, id: Int, skill: Skill, entrants: Int) -> List<Text> {
+  placings: List<Placing> = [Placing { piece: id, place: 1 }]
+  win = Contest { skill, years_ago: 0, unplaced: entrants - 1, placings }
+  later = History { ..history, contests: history.contests + [win] }
+  var lines = List<Text>()
+  for person in 0..3 {
+    (from, to) = (model_level(history, person, skill), model_level(later, person, skill))
+    if from != to { lines.push("    P{person} moves up from {from} to {to}.") }
+  }
+
+  if lines.is_empty() { lines.push("    Nobody moves up.") }
+  if model_is_retired(later, id) { return lines + ["    The quilt retires."] }
+  wins_left = model_wins_left(later, id)
+  verb = if wins_left == model_wins_left(history, id) { "still has" } else { "has" }
+  lines + ["    The quilt {verb} {wins_left.with_noun("win")} left."]
+}
+
+fn model_advice(history: History, id: Int, skill: Skill) -> List<Text> {
+  makers = history.pieces[id].makers(skill)
+  level = makers.map(person => model_level(history, person, skill)).max()
+    else return ["Nobody is listed for its {skill.name}."]
+  leaders = makers.filter(person => model_level(history, person, skill) == level)
+  named = leaders.map(person => "P{person}").join(" and ")
+  lines = ["In {skill.name} it enters as {level}, the division of {named}."]
+    + model_classes(history, id, skill).map(class => "  Open: {class}")
+
+  // The larger class isn't the one that the library tries.
+  enough = history.policy.min_entrants
+  contested = model_changes(history, id, skill, entrants: 4)
+  if enough == 1 { return lines + ["  One more win:"] + contested }
+  lines
+    + ["  One more win, in a class of {enough} or more:"]
+    + contested
+    + ["  One more win, in a smaller class:"]
+    + model_changes(history, id, skill, entrants: 1)
+}
+
+// lookup.tests has the warning about lookalikes.
+test "the advice on a quilt matches the model, under its first name" (drawn: History) {
+  history = drawn.possible()
+  ledger = load(history)
+  for id, piece in history.pieces {
+    wins = model_quilt_wins(history, id).with_noun("win")
+    var expected: List<Text> = [
+      model_title(history, id),
+      "Finished in {fair_year - piece.age}, with {wins} so far: {model_eligibility(history, id)}.",
+    ]
+
+    if model_is_retired(history, id) {
+      expected.push("No class is open to it.")
+    } else {
+      for skill in Skill.all { expected.append([""] + model_advice(history, id, skill)) }
+    }
+
+    found = lookup.find_id(ledger, if piece.is_renamed { "rose {id}" } else { "{id}" })
+    printed = advice.explain(Entry(ledger, found))
+    expect printed.lines().filter(line => not line.starts_with("Check that")).join("\n")
+      == expected.join("\n")
   }
 }
