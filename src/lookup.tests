@@ -30,3 +30,10 @@ test "a lookalike has the same makers and year, or the same name and a maker in 
   expect lookalike_ids("harvest star", 2026, [piecer("Ann")]) == ["Q1", "Q3"]
   expect lookalike_ids("Harvest Star", 2024, [piecer("Cy")]).is_empty()
 }
+
+test "a lookalike is found by a former name too" {
+  var ledger = sample_ledger()
+  ledger.rename("Q1", "Prairie Dawn")
+  ledger.add_quilt(Description { ..made_by([piecer("Ann")], id: "new"), finished: 2026 })
+  expect lookalikes(ledger, ledger.quilt("new")).map(quilt => copy quilt.id) == ["Q1", "Q3"]
+}

@@ -121,6 +121,30 @@ test "new-entry counts the makers' records, and paid work on the quilt itself" w
   })
 }
 
+test "each of new-entry's options gives its own skill, paid or not" with scenarios {
+  with_example(() => {
+    (option, heading) = each(
+      ("--pieced-by", "In piecing it enters as Beginner"),
+      ("--stitched-by", "In stitching it enters as Beginner"),
+      ("--paid-piecer", "In piecing it enters as Professional"),
+      ("--paid-stitcher", "In stitching it enters as Professional"),
+    )
+    result = run_command("fair new-entry Rose --finished 2022 {option} Eve {option} 'Flo; Gus'")
+    expect result.stdout.lines().filter(line => line.starts_with("In "))
+      == ["{heading}, the division of Eve and Flo and Gus."]
+  })
+}
+
+test "new-entry offers nothing to a quilt that's already too old" with scenarios {
+  with_example(() => {
+    expect run_command("fair new-entry Rose --finished 2021 --pieced-by Eve") == printed("""
+      Rose
+      Finished in 2021, with 0 wins so far: retired for its age.
+      No class is open to it.
+      """)
+  })
+}
+
 test "new-entry warns of a retired quilt that comes back under a new name" with scenarios {
   with_example(() => {
     result = run_command("fair new-entry 'Fresh Start' --finished 2023 --pieced-by 'Ann Lee'")

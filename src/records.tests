@@ -56,6 +56,31 @@ test "a bad ribbon is reported with its line" {
     == "ribbons.csv: entrants: is empty, but must be a whole number, on line 10"
 }
 
+test "a refused row says what's wrong with it" {
+  expect problem(quilts: example_quilts + ",Rose,,2026,Ann Lee,,,\n")
+    == "quilts.csv: line 6: a quilt's id can't be blank"
+  expect problem(ribbons: example_ribbons + "2025,State Fair,Open,piecing,5,1,Q4\n")
+    == "ribbons.csv: line 10: this quilt wasn't finished until 2026"
+  expect problem(
+    quilts: example_quilts + "Q5,Top,,2026,Ann Lee,,,\n",
+    ribbons: example_ribbons + "2026,State Fair,Open,stitching,5,1,Q5\n",
+  ) == "ribbons.csv: line 10: nobody is listed for this quilt's stitching"
+}
+
+// Either would otherwise drop a maker or their paid work, and so lower a quilt's division.
+test "a row whose cells have slipped is refused, and so is a column that's there twice" {
+  row = each("Q5,Rose,,2026,Bea Cho, Ann Lee,Bea Cho,,\n", "Q5,Rose,,2026,Bea Cho,Dot Meyer\n")
+  expect problem(quilts: example_quilts + row)
+    == "quilts.csv: a row has a different number of cells than the header, on line 6"
+  expect problem(quilts: example_quilts.lines()[0] + ",Pieced_By\n")
+    == "quilts.csv: two columns have the same name, on line 1"
+}
+
+test "someone who was paid for one skill has to be listed for that skill" {
+  expect problem(quilts: example_quilts + "Q5,Rose,,2026,Ann Lee,Dot Meyer,Dot Meyer,\n")
+    == "quilts.csv: line 6: Dot Meyer was paid for the piecing, but isn't listed as doing it"
+}
+
 test "a file without its header isn't an empty history" {
   expect problem(ribbons: each("", "2021,State Fair,Open,piecing,9,1,Q2\n"))
     == "ribbons.csv: line 1: no column is called year"

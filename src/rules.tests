@@ -55,3 +55,13 @@ test "mistakes in the classes are refused" {
   expect mistake_after(rules => rules.classes[1].divisions.push("Novice"))
     == :unknown_division("Senior piecing", "Novice")
 }
+
+test "a mistake names its division or class" {
+  expect Mistake.repeated_division("A").text() == "two divisions are called A"
+  expect Mistake.first_division_has_condition("A").text()
+    == "everyone starts in A, so it can't ask for wins or paid work"
+  expect Mistake.unreachable_division("A").text()
+    == "A has to ask for more wins than the divisions before it, or for paid work alone"
+  expect Mistake.repeated_class("A").text() == "two classes are called A"
+  expect Mistake.class_without_division("A").text() == "the class A is open to no division"
+}
