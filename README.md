@@ -74,25 +74,55 @@ module in src/:
 `level(skill)`, `open_classes(skill)` and `eligibility()`.
 
 ## What's proved
-These hold for any rules, and for the quilts and ribbons that a ledger has accepted.
+These hold of the library's calls, for any rules and any history.
+
+**What goes on record**
+- A ledger starts empty, with the rules that it's given. It refuses them just if two divisions or
+  two classes share a name, a class lists no division or an unknown one, the first division asks for
+  something, or a later one asks neither for more wins than those before it nor for paid work alone.
+- `add_quilt` accepts a quilt just if its id is new, it was finished by the rules' year, it has a
+  maker, and no id or name is blank. The record then has that id, name and year, and exactly the
+  described makers, with their skills and paid work. No other quilt is changed.
+- `add_award` accepts a ribbon just if its quilt is on record, somebody did the judged work, its
+  year is from the quilt's to the fair's, its fair and class are named, its place is within the
+  class, and it fits the earlier ribbons of that class as NOTES.md says. A quilt's ribbons are
+  exactly those that were accepted for it, and never two from one class.
+- `rename` accepts any name that isn't blank, for any quilt on record. That quilt takes the name and
+  keeps its former ones. No other quilt changes, nor any ribbon, maker, year or credit.
+- A call that's refused changes nothing.
+
+**What follows from the record**
 - A ribbon from a class with too few entrants changes nobody's division.
 - A quilter's wins in a skill are exactly the contested wins in that skill of the quilts on which
   they did that work. They count as paid in it just if they were paid for it on some quilt. Their
-  division is the highest that those reach.
-- A quilt's level in a skill is that of its most advanced maker in that skill. Unless it's retired,
-  it's offered exactly the classes in that skill that list that division.
+  division is the highest that those reach, and `wins_to_move_up` is the fewest that would raise it.
+- A quilt's level in a skill is that of its most advanced maker in that skill, and `most_advanced`
+  lists just the makers at that level, once each. Unless it's retired, it's offered exactly the
+  classes in that skill that list that division. So it's never offered a class that's for beginners
+  alone if someone more advanced did that work.
 - A quilt is retired just when it has reached the limit on wins or passed the limit on age, and it's
   then offered no class.
-- Renaming changes no quilt's ribbons, makers or year, and nobody's credit. Adding a quilt never
-  replaces one.
-- A forecast's promotions and eligibility are just what recording that ribbon would bring about.
+- `find_id` finds a quilt by its id. It also finds it by each name that it has had, unless that name
+  is some quilt's id. If several quilts have had the name, it refuses and lists them all.
+- For any ribbon that could be recorded, a forecast's promotions and eligibility are just what
+  recording it would bring about, and each promotion has the name of the maker who would move up.
+  Among wins in a skill, all that matters is whether the class is thin.
+
+**Where the proofs stop.** They begin at the calls above and end at the values that those return.
+They take `key_of` and `is_blank` at their word on which names match and which are blank. They say
+whether a record is refused, but not which reason is given. They're about calls that finish, so they
+don't rule out a panic: indexes and arithmetic that the compiler can't prove safe are checked at run
+time.
 
 ## What's only tested
-Reading the files and the command line, turning a list of makers into a quilt's record, matching
-names, refusing repeated or contradictory rows, the warning about a quilt that looks already on
-record, the "Thin wins" and "Moves up in" columns, and all that's printed. Generated histories are
-compared with a slow model, from the files' text to the open classes and forecasts. A script runs
-each command on 100,000 quilts and 300,000 ribbons, which takes about half a second and 200 MB.
+Reading the files and the command line, and so turning rows and options into those calls. Also
+matching names, the reason for a refusal, the warning about a quilt that looks already on record,
+the "Thin wins" column, the exit codes and all that's printed.
+
+Generated histories are compared with a slow model, from the files' text to the printed tables and
+advice. They have up to three quilters and four divisions, with shared and paid work, ties, thin
+classes, classes for several divisions, and renamed, new and old quilts. A script runs each command
+on 100,000 quilts and 300,000 ribbons, which takes about half a second and 200 MB.
 
 Nothing can tell that two spellings are one quilter, or that two ids are one quilt. NOTES.md has the
 choices that the judges should confirm.

@@ -15,7 +15,7 @@ pub data Placing { contest: ContestKey, quilt: NameKey, ribbon: Ribbon }
 
 pub type Contests {
   by_key: Map<ContestKey, Contest> = Map(),
-  pub readonly accepted: ProofOnly<List<Placing>> = proof_only([]),
+  pub readonly accepted: ProofOnly<List<Placing>> = proof_only([]),  // in order, for the claims
 }
   // No quilt has two ribbons in one class.
   claim every later, placing in @accepted {
