@@ -5,7 +5,8 @@ each quilt's remaining eligibility. It lists the classes open to an entry, and s
 win would change. Piecing and stitching are credited separately.
 
 ## Try it
-`stet build` writes the command to tmp/main. It takes a folder of records, which it only reads.
+`stet build src/quilters/main.stet -o tmp/main` builds the command. It takes a folder of records,
+which it only reads.
 
     tmp/main example standings            # each quilter's division in each skill
     tmp/main example quilts               # each quilt's remaining eligibility
@@ -55,14 +56,14 @@ record paid work on a quilt that was never shown, give it a row too.
 the number of `entrants`, the `place`, and the id of the `quilt`.
 
 ## The library
-Only src/main.stet reads or prints anything. `records.load` makes a `Ledger` from the text of the
-three files. Or start with `Ledger(rules)`, and call `add_quilt`, `add_award` and `rename`. From a
-module in src/:
+In your own project, run `stet add DIR fair/quilters`, where DIR is this folder. The library reads
+and prints nothing. `quilters.load` makes a `Ledger` from the text of the three files. Or start with
+`Ledger(rules)`, and call `add_quilt`, `add_award` and `rename`.
 
-    import ./entries { Entry }
-    import ./forecasts { forecast }
-    import ./ledger { Ledger }
-    import ./rules { Ribbon }
+    import fair/quilters/entries { Entry }
+    import fair/quilters/forecasts { forecast }
+    import fair/quilters/ledger { Ledger }
+    import fair/quilters/rules { Ribbon }
 
     // Who would move up if this quilt won a piecing class of twelve?
     pub fn who_moves_up(ledger: Ledger, id: Str) -> List<Text> {

@@ -3,6 +3,10 @@
 # 300,000 ribbons.
 set -eu
 
+folder=$(mktemp -d)
+trap 'rm -rf "$folder"' EXIT
+cd "$folder"
+
 cat > rules.json <<'END'
 {
   "year": 2027,

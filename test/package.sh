@@ -2,7 +2,7 @@
 # Adds the library to someone else's project, as README.md says to, and calls it from there.
 set -eu
 
-library=$(cd "$(dirname "$0")/.." && pwd)
+library=$PWD
 folder=$(mktemp -d)
 trap 'rm -rf "$folder"' EXIT
 cd "$folder"

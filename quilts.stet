@@ -1,4 +1,6 @@
 // One quilt: who made it, what it has been called, what it has won, and whether it may still enter.
+pub module
+
 import ./names { NameKey, is_blank, key_of }
 import ./rules { Positive, Ribbon, Rules, Skill, Year }
 
@@ -37,7 +39,7 @@ pub Flaw is Shown {
 }
 
 // Someone who is listed twice for a skill is one maker, who was paid if either listing says so.
-pub fn Quilt.new(description: Description) -> Quilt {
+pub fn Quilt.new(description: Description) -> Quilt fails Flaw {
   claim succeeds == description.is_complete()
   claim if succeeds { result.is_new_from(description) }
 
@@ -83,7 +85,7 @@ pub spec fn Quilt.has_none_but(self, described: [Maker]) -> Bool {
   }
 }
 
-pub fn Quilt.rename(edit self, name: Str) {
+pub fn Quilt.rename(edit self, name: Str) fails Flaw {
   claim @has_record_of(old self)
   claim fails == is_blank(name)
   claim if fails { identical(self, old self) }

@@ -59,6 +59,6 @@ pub fn sample_ledger() -> Ledger {
   ledger
 }
 
-pub const example_rules: Str = embed "../example/rules.json"
-pub const example_quilts: Str = embed "../example/quilts.csv"
-pub const example_ribbons: Str = embed "../example/ribbons.csv"
+pub const example_rules: Str = embed "example/rules.json"
+pub const example_quilts: Str = embed "example/quilts.csv"
+pub const example_ribbons: Str = embed "example/ribbons.csv"

@@ -7,8 +7,8 @@ import ./histories { Contest, Few, History, Placing, Small, fair_year }
 import ./ledger { Ledger }
 import ./lookup
 import ./names { key_of }
+import ./quilters
 import ./quilts { Role }
-import ./records
 import ./reports
 import ./rules { Ribbon, Skill }
 
@@ -72,7 +72,7 @@ fn model_classes(history: History, id: Int, skill: Skill) -> List<Text> {
 fn role(person: Int, skill: Skill) -> Role { Role { quilter: key_of("P{person}"), skill } }
 
 fn load(history: History) -> Ledger {
-  records.load(history.rules_json(), history.quilts_csv(), history.ribbons_csv())
+  quilters.load(history.rules_json(), history.quilts_csv(), history.ribbons_csv())
 }
 
 test "divisions and open classes match the model" (drawn: History) {

@@ -1,4 +1,6 @@
 // Finds a quilt's record from what a person knows about it.
+pub module
+
 import ./ledger { Ledger }
 import ./names { NameKey, key_of }
 import ./quilts { Quilt }
@@ -17,7 +19,7 @@ pub NotFound is Shown {
 
 // Returns the id of the quilt that has this id, or else of the only one that has ever had this
 // name.
-pub fn find_id(ledger: Ledger, id_or_name: Str) -> Text {
+pub fn find_id(ledger: Ledger, id_or_name: Str) -> Text fails NotFound {
   spec wanted = key_of(id_or_name)
   claim if ledger.quilts.has(wanted) { succeeds and key_of(result) == wanted }
 

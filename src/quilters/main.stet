@@ -1,16 +1,16 @@
 // The command that drives the library. It only reads.
 import cli
 import io
+import quilters
 import system
-import ./advice
-import ./entries { Entry }
-import ./ledger { Ledger }
-import ./lookup
-import ./names { is_blank, names_in }
-import ./quilts { Description, Maker }
-import ./records
-import ./reports
-import ./rules { Skill, Year }
+import quilters/advice
+import quilters/entries { Entry }
+import quilters/ledger { Ledger }
+import quilters/lookup
+import quilters/names { is_blank, names_in }
+import quilters/quilts { Description, Maker }
+import quilters/reports
+import quilters/rules { Skill, Year }
 
 // Works out quilters' divisions and quilts' eligibility from past ribbons.
 data Options {
@@ -59,10 +59,10 @@ fn makers_in(values: [Text], skill: Skill, is_paid: Bool) -> List<Maker> {
 }
 
 fn read_ledger(folder: Path) -> Ledger {
-  records.load(
-    io.read_text("{folder}/{records.Source.rules.file_name}"),
-    io.read_text("{folder}/{records.Source.quilts.file_name}"),
-    io.read_text("{folder}/{records.Source.ribbons.file_name}"),
+  quilters.load(
+    io.read_text("{folder}/{quilters.Source.rules.file_name}"),
+    io.read_text("{folder}/{quilters.Source.quilts.file_name}"),
+    io.read_text("{folder}/{quilters.Source.ribbons.file_name}"),
   )
 }
 

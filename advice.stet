@@ -1,4 +1,6 @@
 // Explains one entry to a judge: its open classes, and what one more ribbon would change.
+pub module
+
 import printf
 import ./entries { Entry }
 import ./forecasts { forecast }
@@ -51,7 +53,7 @@ fn ribbon_lines(entry: Entry, skill: Skill) -> List<Text> {
 }
 
 fn change_lines(entry: Entry, ribbon: Ribbon) -> List<Text> {
-  outcome = forecast(entry, ribbon)
+  outcome = forecast(entry, ribbon) catch _ { panic("a skill with an open class has a maker") }
   var changes = outcome.promotions.map((_, promotion) => {
     (from, to) = (division(entry, promotion.from), division(entry, promotion.to))
     "{promotion.name} moves up from {from} to {to}."

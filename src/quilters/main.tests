@@ -1,6 +1,6 @@
 // These tests run the real main on a simulated machine.
 import server/scenarios { CommandResult, run_command, write_file }
-import ./samples { example_quilts, example_ribbons, example_rules }
+import /samples { example_quilts, example_ribbons, example_rules }
 
 fn with_example(scene: fn()) {
   files: List<(Str, [u8])> = [

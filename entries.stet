@@ -1,5 +1,7 @@
 // What a quilt may enter at this year's fair.
-import ./ledger { Ledger }
+pub module
+
+import ./ledger { Ledger, Refusal }
 import ./names { key_of }
 import ./quilts { Eligibility, Maker, Quilt }
 import ./rules { Class, Level, Skill }
@@ -8,7 +10,7 @@ import ./rules { Class, Level, Skill }
 // so add a new quilt to the ledger first. That also credits any paid work on it.
 pub type Entry { pub readonly ledger: read Ledger, pub readonly quilt: read Quilt }
 
-pub fn Entry.new(ledger: Ledger, id: Str) -> Entry {
+pub fn Entry.new(ledger: Ledger, id: Str) -> Entry fails Refusal {
   claim fails == not ledger.quilts.has(key_of(id))
   claim if succeeds {
     identical(result.ledger, ledger) and identical(ledger.quilts.get(key_of(id)), result.quilt)

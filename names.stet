@@ -1,5 +1,7 @@
 // How names are compared. Results are typed by many clerks over many years, and a stray capital or
 // space mustn't turn a quilter into a new beginner.
+pub module
+
 import unicode
 
 pub type NameKey = distinct Text

@@ -1,5 +1,7 @@
 // Checks results against each other. A row that was typed twice would count a win twice, and a
 // mistyped class size could turn a thin win into a promotion.
+pub module
+
 import ./names { NameKey, is_blank, key_of }
 import ./rules { Positive, Ribbon, Skill, Year }
 
@@ -97,7 +99,7 @@ fn Contest.conflict(self, quilt: NameKey, ribbon: Ribbon) -> Conflict? {
   none
 }
 
-pub fn Contests.add(edit self, award: Award) {
+pub fn Contests.add(edit self, award: Award) fails Conflict {
   claim succeeds == award.is_consistent_with(old @accepted)
   claim if succeeds { @accepted == old @accepted + [award.placing()] }
   claim if fails { identical(self, old self) }

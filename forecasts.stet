@@ -1,5 +1,7 @@
 // What one more ribbon would change.
-import ./contests { Award }
+pub module
+
+import ./contests { Award, Conflict }
 import ./entries { Entry }
 import ./ledger { Ledger, Refusal }
 import ./names { key_of }
@@ -11,7 +13,7 @@ pub data Promotion { name: Text, from: Level, to: Level }
 // `eligibility` is the quilt's, after the ribbon.
 pub data Forecast { promotions: Map<Role, Promotion>, eligibility: Eligibility }
 
-pub fn forecast(entry: Entry, ribbon: Ribbon) -> Forecast {
+pub fn forecast(entry: Entry, ribbon: Ribbon) -> Forecast fails Refusal {
   claim fails == not entry.quilt.has_maker_for(ribbon.skill)
 
   // Each promotion names the quilter that it's for, as this quilt's record spells them.
@@ -84,7 +86,8 @@ pub proof fn wins_are_alike(entry: Entry, a: Ribbon, b: Ribbon, role: Role) {
 
 // The next two are here to be proved. They say that a forecast is just what recording the award
 // does, to any quilter and to the quilt.
-pub fn promotions_come_true(ledger: Ledger, award: Award, role: Role) -> Bool {
+pub fn promotions_come_true(ledger: Ledger, award: Award, role: Role) -> Bool
+    fails Refusal | Conflict {
   claim succeeds == ledger.can_add_award(award)
   claim if succeeds { result }
 
@@ -96,7 +99,7 @@ pub fn promotions_come_true(ledger: Ledger, award: Award, role: Role) -> Bool {
   promotion.from == from and promotion.to == to and to > from
 }
 
-pub fn eligibility_comes_true(ledger: Ledger, award: Award) -> Bool {
+pub fn eligibility_comes_true(ledger: Ledger, award: Award) -> Bool fails Refusal | Conflict {
   claim succeeds == ledger.can_add_award(award)
   claim if succeeds { result }
 

@@ -1,8 +1,10 @@
 // The record of every quilt and ribbon, and each quilter's standing that follows from it.
-import ./contests { Award, Contests }
+pub module
+
+import ./contests { Award, Conflict, Contests }
 import ./names { NameKey, is_blank, key_of }
-import ./quilts { Description, Quilt, Role }
-import ./rules { Credit, Level, Ribbon, Rules, Skill, Year }
+import ./quilts { Description, Flaw, Quilt, Role }
+import ./rules { Credit, Level, Mistake, Ribbon, Rules, Skill, Year }
 
 // A quilt is known by an id that never changes, since names do, and many quilts share one.
 pub type Ledger {
@@ -66,7 +68,7 @@ pub Refusal is Shown {
   }
 }
 
-pub fn Ledger.new(take rules: Rules) -> Ledger {
+pub fn Ledger.new(take rules: Rules) -> Ledger fails Mistake {
   claim succeeds == (old rules).is_valid()
   claim if succeeds {
     identical(result.rules, old rules) and result.quilts.is_empty()
@@ -76,7 +78,7 @@ pub fn Ledger.new(take rules: Rules) -> Ledger {
   Ledger { rules }
 }
 
-pub fn Ledger.quilt(self, id: Str) -> read Quilt {
+pub fn Ledger.quilt(self, id: Str) -> read Quilt fails Refusal {
   @quilts.get(key_of(id)) else fail Refusal.unknown_quilt(id)
 }
 
@@ -98,7 +100,7 @@ pub fn Ledger.level(self, role: Role) -> Level {
   @rules.level(@credit(role))
 }
 
-pub fn Ledger.add_quilt(edit self, description: Description) {
+pub fn Ledger.add_quilt(edit self, description: Description) fails Refusal | Flaw {
   claim succeeds == (old self).can_add_quilt(description)
   claim if fails { identical(self, old self) }
   claim identical(@rules, old @rules) and identical(@contests, old @contests)
@@ -152,7 +154,7 @@ fn credit_paid_work(edit credits: Map<Role, Credit>, quilt: Quilt) {
 }
 
 // Past ribbons stand even if today's rules would have turned the quilt away.
-pub fn Ledger.add_award(edit self, award: Award) {
+pub fn Ledger.add_award(edit self, award: Award) fails Refusal | Conflict {
   claim succeeds == (old self).can_add_award(award)
   claim if fails { identical(self, old self) }
   claim identical(@rules, old @rules)
@@ -252,7 +254,7 @@ fn credit_ribbon(edit credits: Map<Role, Credit>, rules: Rules, quilt: Quilt, ri
   }
 }
 
-pub fn Ledger.rename(edit self, id: Str, name: Str) {
+pub fn Ledger.rename(edit self, id: Str, name: Str) fails Refusal | Flaw {
   claim succeeds == ((old @quilts).has(key_of(id)) and not is_blank(name))
   claim if fails { identical(self, old self) }
 

@@ -1,5 +1,7 @@
 // The judges' rules for one fair: its divisions and classes, what counts as a win, and when a quilt
 // retires.
+pub module
+
 import json { Json }
 
 pub type Year = Int where 1 <= it <= 9999
@@ -138,7 +140,7 @@ spec fn are_valid(divisions: Divisions) -> Bool {
 }
 
 // Fails with the first Mistake in the rules, if they have one.
-pub fn Rules.validate(self) {
+pub fn Rules.validate(self) fails Mistake {
   claim succeeds == @is_valid()
 
   validate_divisions(@divisions)

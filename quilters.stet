@@ -1,5 +1,7 @@
 // Reads the judges' three files into a ledger. One bad row stops the reading, since standings that
 // left it out could put someone in the wrong division.
+pub module
+
 import csv
 import json
 import ./contests { Award }
@@ -60,7 +62,7 @@ BadRow is Shown {
   fn text(self) -> Text { "line {@line}: {@message}" }
 }
 
-pub fn load(rules_json: Str, quilts_csv: Str, ribbons_csv: Str) -> Ledger {
+pub fn load(rules_json: Str, quilts_csv: Str, ribbons_csv: Str) -> Ledger fails BadRecord {
   var ledger = Ledger(json.decode_strict<Rules>(rules_json)) catch e {
     fail BadRecord { source: :rules, message: "{e}" }
   }

@@ -1,4 +1,6 @@
 // The tables of every quilter and every quilt.
+pub module
+
 import unicode
 import ./ledger { Ledger }
 import ./names { NameKey }
