@@ -46,3 +46,12 @@ test "another apostrophe or an unseen space doesn't make a quilter a beginner ag
   ledger.add_quilt(made_by([piecer(each("Cy O‘Neil", "Cy O'Neil\u{200b}"))], id: "new"))
   expect open_to(ledger, "new") == ["Senior piecing"]
 }
+
+test "a mark that came with a pasted name, or another hyphen, doesn't make a new beginner" {
+  var ledger = sample_ledger()
+  ledger.add_quilt(made_by([piecer("Jo Smith-Day")], id: "first"))
+  for class in ["Large", "Small"] { ledger.add_award(award("first", blue(:piecing), class)) }
+  pasted = each("\u{202a}Jo Smith-Day\u{202c}", "Jo Smi\u{ad}th-Day", "Jo Smith\u{2011}Day")
+  ledger.add_quilt(made_by([piecer(pasted)], id: "new"))
+  expect open_to(ledger, "new") == ["Senior piecing"]
+}

@@ -75,3 +75,10 @@ test "a ribbon that's entered twice counts once" {
   expect ledger.add_award(award("Q1", blue(:piecing))) fails :repeated
   expect ledger.credit(piecing("Ann")) == Credit { wins: 1 }
 }
+
+test "a ribbon counts once even if one copy has a mark that can't be seen" {
+  var ledger = two_quilts()
+  win = award("Q1", blue(:piecing))
+  ledger.add_award(win)
+  expect ledger.add_award(Award { ..win, fair: "{win.fair}\u{200e}" }) fails :repeated
+}
