@@ -27,9 +27,9 @@ SPEC.md leaves these open. Each says what the program does today.
 6. What we say one more ribbon would change is what it does change.
 
 ## Other rules
-- Names and ids match whatever their case, their spacing or the style of an apostrophe. Spaces of
-  no width are ignored, but `De Vries` isn't `DeVries`. Two quilters with the same name need
-  different spellings.
+- Names and ids match whatever their case, their spacing, or the style of a hyphen, an apostrophe or
+  a quotation mark. Characters that can't be seen are ignored, but `De Vries` isn't `DeVries`. Two
+  quilters with the same name need different spellings.
 - Only a semicolon separates names in a cell, and a line break doesn't. So a former name can't hold
   a semicolon.
 - Someone who is listed twice for a skill on a quilt is one maker, and is paid if either says so.

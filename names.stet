@@ -6,7 +6,8 @@ import unicode
 
 pub type NameKey = distinct Text
 
-// Two names have the same key if they differ only in case, spacing or the style of an apostrophe.
+// Two names have the same key if they differ only in case, spacing, characters that can't be seen,
+// or the style of a hyphen, an apostrophe or a quotation mark.
 pub fn key_of(name: Str) -> NameKey {
   NameKey(unicode.words(unicode.name_key(with_plain_marks(name))).join(" "))
 }
@@ -15,16 +16,25 @@ fn with_plain_marks(name: Str) -> Text {
   var plain = ""
   plain.reserve(name.size)
   for char in name.chars {
-    match char {
-      // What gets typed for an apostrophe, and the Hawaiian ʻokina, which is often typed as one.
-      '’' | '‘' | 'ʼ' | 'ʻ' | '´' | '`' | '′' | '＇' => plain.add("'")
-      // Spaces of no width come along, unseen, when a name is pasted.
-      '\u{200b}' | '\u{2060}' | '\u{feff}' => {}
-      else => plain.push_char(char)
-    }
+    if not is_unseen(char) { plain.push_char(plain_mark(char)) }
   }
 
   plain
+}
+
+// Direction marks, soft hyphens and spaces of no width come along when a name is pasted.
+fn is_unseen(char: Char) -> Bool {
+  unicode.is_default_ignorable(char) or (unicode.category(char) is :control and not char.is_space())
+}
+
+fn plain_mark(char: Char) -> Char {
+  // What gets typed for an apostrophe, and the Hawaiian ʻokina, which is often typed as one.
+  if char is '"' | 'ʼ' | 'ʻ' | 'ʹ' | '´' | '`' | '′' | '＇' { return '\'' }
+  match unicode.category(char) {
+    :initial_punctuation | :final_punctuation => '\''
+    :dash_punctuation => '-'
+    else => char
+  }
 }
 
 pub fn is_blank(name: Str) -> Bool { unicode.trim(name).is_empty() }
