@@ -95,3 +95,10 @@ test "a damaged file loads or is refused, and never panics" (source: Source, at:
   files[Int(source)] = damaged.utf8_lossy()
   _ = problem(files[0], files[1], files[2])
 }
+
+test "a cell that looks empty is empty" {
+  ledger = load(example_rules, example_quilts + "Q5,Top,,2026,Eve,\u{200b},,\n", example_ribbons)
+  expect not ledger.quilt("Q5").has_maker_for(:stitching)
+  expect problem(quilts: example_quilts + "\u{200b},Rose,,2026,Ann Lee,,,\n")
+    == "quilts.csv: line 6: a quilt's id can't be blank"
+}
