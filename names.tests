@@ -37,3 +37,12 @@ test "every letter and digit that can be seen tells two names apart" {
     expect unseen.has(char) or key_of("Ann {char}") != key_of("Ann")
   }
 }
+
+test "a name is blank just if nothing in it can be seen, and then nothing is left to match" {
+  unseen = Set.of(unseen_chars() + chars_with("White_Space"))
+  for char in unseen.keys() + chars_with("L") + chars_with("N") + chars_with("P") {
+    name = " {char}{char}"
+    expect is_blank(name) == unseen.has(char)
+    expect is_blank(name) == (key_of(name) == key_of(""))
+  }
+}
