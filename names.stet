@@ -37,7 +37,7 @@ fn plain_mark(char: Char) -> Char {
   }
 }
 
-pub fn is_blank(name: Str) -> Bool { unicode.trim(name).is_empty() }
+pub fn is_blank(name: Str) -> Bool { name.chars.all(char => char.is_space() or is_unseen(char)) }
 
 // Splits a list of names at its semicolons.
 pub fn names_in(list: Str) -> List<Text> {
