@@ -1,3 +1,5 @@
+import unicode
+import ./quilts { Quilt }
 import ./rules { Credit }
 import ./samples { example_quilts, example_ribbons, example_rules, piecing, stitching }
 
@@ -101,4 +103,36 @@ test "a cell that looks empty is empty" {
   expect not ledger.quilt("Q5").has_maker_for(:stitching)
   expect problem(quilts: example_quilts + "\u{200b},Rose,,2026,Ann Lee,,,\n")
     == "quilts.csv: line 6: a quilt's id can't be blank"
+}
+
+// Loads a quilt by Ann Lee and Eve that has this cell, or returns none if its row is refused.
+fn quilt_with(column: Str, cell: Str) -> Quilt? {
+  cells = example_quilts.lines()[0].split(',').map(heading => match heading {
+    "id" | "name" => "Q5"
+    "finished" => "2026"
+    _ if heading == column => "\"{cell}\""
+    "pieced_by" | "stitched_by" => "Ann Lee; Eve"
+    else => ""
+  })
+
+  quilts = example_quilts + cells.join(",")
+  ledger = load(example_rules, quilts, example_ribbons) catch _ { return none }
+  copy ledger.quilt("Q5")
+}
+
+// A line break may be between two names, or inside one that was wrapped. Either guess could put an
+// advanced quilter among the beginners.
+test "in every list of names, any semicolon separates two, and a break alone is refused" {
+  column =
+    each("former_names", "pieced_by", "stitched_by", "paid_for_piecing", "paid_for_stitching")
+  plain = quilt_with(column, "Ann Lee;Eve") else panic("it's a good row")
+  for code in u32(0)..0x10000 {
+    char = Char.of(code) else continue
+    if unicode.nfkc("{char}") == ";" { expect quilt_with(column, "Ann Lee{char}Eve") == plain }
+
+    if not char.is_space() { continue }
+    expect quilt_with(column, "{char}Ann Lee{char};{char}Eve{char}") == plain
+    is_break = unicode.category(char) is not :space_separator
+    expect (quilt_with(column, "Ann{char}Lee;Eve") is none) == is_break
+  }
 }
