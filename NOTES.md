@@ -30,7 +30,8 @@ SPEC.md leaves these open. Each says what the program does today.
 - Names and ids match whatever their case, their spacing, or the style of a hyphen, an apostrophe or
   a quotation mark. Characters that can't be seen are ignored, but `De Vries` isn't `DeVries`. Two
   quilters with the same name need different spellings.
-- Only a semicolon separates names in a cell, and a line break doesn't. So a former name can't hold
+- Only a semicolon separates names in a cell or an option. A line break or a tab with no semicolon
+  beside it is refused, since it could be between two names or inside one. A former name can't hold
   a semicolon.
 - Someone who is listed twice for a skill on a quilt is one maker, and is paid if either says so.
 - A quilt that has won too much and is also too old is reported as having won too much.

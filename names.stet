@@ -39,9 +39,32 @@ fn plain_mark(char: Char) -> Char {
 
 pub fn is_blank(name: Str) -> Bool { name.chars.all(char => char.is_space() or is_unseen(char)) }
 
-// Splits a list of names at its semicolons.
-pub fn names_in(list: Str) -> List<Text> {
-  list.split(';').filter(name => not is_blank(name)).map(name => copy unicode.trim(name))
+pub data RunTogether { first: Text, second: Text }
+
+pub RunTogether is Shown {
+  fn text(self) -> Text {
+    "put a semicolon between {@first} and {@second}, or a space if they're one name"
+  }
+}
+
+// Splits a list of names at its semicolons. A line break or a tab may be between two names or
+// inside one, and a wrong guess would make a new beginner, so one with no semicolon is refused.
+pub fn names_in(list: Str) -> List<Text> fails RunTogether {
+  names = parts_of(list, char => char is ';' | '\u{37e}' | '︔' | '﹔' | '；')
+  for name in names {
+    if parts_of(name, is_break) is [first, second, ..] { fail RunTogether { first, second } }
+  }
+
+  names
+}
+
+fn is_break(char: Char) -> Bool { char is '\t'..='\r' | '\u{85}' | '\u{2028}' | '\u{2029}' }
+
+// Leaves out the blank parts, and trims the rest.
+fn parts_of(text: Str, is_separator: fn(Char) -> Bool) -> List<Text> {
+  unicode.split_where(text, is_separator)
+    .filter(part => not is_blank(part))
+    .map(part => copy unicode.trim(part))
 }
 
 expect key_of(" Zoë \u{a0} O’Neil") == key_of("ZOE\u{308} o'neil")

@@ -161,6 +161,8 @@ test "new-entry refuses a quilt that can't be new" with scenarios {
       == refused(1, "2028 is after the year in the rules")
     expect run_command("fair new-entry Rose --finished 2027")
       == refused(1, "a quilt needs at least one maker")
+    expect run_command("fair new-entry Rose --finished 2027 --pieced-by 'Ann Lee\tEve'")
+      == refused(1, "put a semicolon between Ann Lee and Eve, or a space if they're one name")
     expect run_command("fair new-entry ' ' --finished 2027 --pieced-by Ann").exit_code == 2
   })
 }
