@@ -37,3 +37,10 @@ test "a lookalike is found by a former name too" {
   ledger.add_quilt(Description { ..made_by([piecer("Ann")], id: "new"), finished: 2026 })
   expect lookalikes(ledger, ledger.quilt("new")).map(quilt => copy quilt.id) == ["Q1", "Q3"]
 }
+
+test "renaming a quilt doesn't clear the warning that it may be a retired one" {
+  var ledger = sample_ledger()
+  ledger.add_quilt(Description { ..made_by([piecer("Ann")], id: "new"), finished: 2026 })
+  ledger.rename("new", "Fresh Start")
+  expect lookalikes(ledger, ledger.quilt("new")).map(quilt => copy quilt.id) == ["Q1", "Q3"]
+}
