@@ -66,6 +66,18 @@ pub fn find_id(ledger: Ledger, id_or_name: Str) -> Text fails NotFound {
 // Returns the other quilts that might be this one under another id: those with the same makers and
 // year, and those with a maker in common that have had its name. Only a judge can tell for sure.
 pub fn lookalikes(ledger: Ledger, quilt: Quilt) -> List<Quilt> {
+  // However either has been renamed, a name and a maker that they've shared give it away.
+  claim every _, other in ledger.quilts {
+    every called: NameKey {
+      if other.id != quilt.id
+          and quilt.was_ever_called(called)
+          and other.was_ever_called(called)
+          and share_a_maker(quilt, other) {
+        any found in result { found.id == other.id }
+      }
+    }
+  }
+
   name = key_of(quilt.name)
   makers = quilters(quilt)
   ledger.quilts.filter_map((_, other) => {
@@ -79,3 +91,9 @@ pub fn lookalikes(ledger: Ledger, quilt: Quilt) -> List<Quilt> {
 }
 
 fn quilters(quilt: Quilt) -> Set<NameKey> { Set.of(quilt.makers.map((role, _) => role.quilter)) }
+
+spec fn share_a_maker(a: Quilt, b: Quilt) -> Bool {
+  any ours, _ in a.makers {
+    any theirs, _ in b.makers { ours.quilter == theirs.quilter }
+  }
+}
