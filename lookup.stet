@@ -64,7 +64,7 @@ pub fn find_id(ledger: Ledger, id_or_name: Str) -> Text fails NotFound {
 }
 
 // Returns the other quilts that might be this one under another id: those with the same makers and
-// year, and those with a maker in common that have had its name. Only a judge can tell for sure.
+// year, and those with a maker in common that have had any of its names. Only a judge can tell.
 pub fn lookalikes(ledger: Ledger, quilt: Quilt) -> List<Quilt> {
   // However either has been renamed, a name and a maker that they've shared give it away.
   claim every _, other in ledger.quilts {
@@ -78,7 +78,7 @@ pub fn lookalikes(ledger: Ledger, quilt: Quilt) -> List<Quilt> {
     }
   }
 
-  name = key_of(quilt.name)
+  names = names_of(quilt)
   makers = quilters(quilt)
   ledger.quilts.filter_map((_, other) => {
     if other.id == quilt.id or not other.makers.any((role, _) => makers.has(role.quilter)) {
@@ -86,11 +86,23 @@ pub fn lookalikes(ledger: Ledger, quilt: Quilt) -> List<Quilt> {
     }
 
     is_twin = other.finished == quilt.finished and quilters(other) == makers
-    if is_twin or other.was_ever_called(name) { copy other } else { none }
+    if is_twin or names_of(other).has_any(names) { copy other } else { none }
   })
 }
 
-fn quilters(quilt: Quilt) -> Set<NameKey> { Set.of(quilt.makers.map((role, _) => role.quilter)) }
+fn quilters(quilt: Quilt) -> Set<NameKey> {
+  claim every role, _ in quilt.makers { result.has(role.quilter) }
+
+  Set.of(quilt.makers.map((role, _) => role.quilter))
+}
+
+fn names_of(quilt: Quilt) -> Set<NameKey> {
+  claim every name: NameKey { result.has(name) == quilt.was_ever_called(name) }
+
+  var names = Set.of(quilt.former_names.map(former => key_of(former)))
+  _ = names.add(key_of(quilt.name))
+  names
+}
 
 spec fn share_a_maker(a: Quilt, b: Quilt) -> Bool {
   any ours, _ in a.makers {
