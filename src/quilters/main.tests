@@ -176,3 +176,11 @@ test "two makers on two lines of a cell aren't taken for one new beginner" with 
     )
   })
 }
+
+test "a new quilt may be called 1776 though another has that number" with scenarios {
+  with_example(() => {
+    write_file("fair/quilts.csv", example_quilts + "1776,Rose,,2010,Gus,,,\n")
+    result = run_command("fair new-entry 1776 --finished 2027 --pieced-by Eve")
+    expect result.stderr == "" and result.stdout.contains("  Open: 101 Beginner piecing\n")
+  })
+}
