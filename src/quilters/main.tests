@@ -184,3 +184,17 @@ test "a new quilt may be called 1776 though another has that number" with scenar
     expect result.stderr == "" and result.stdout.contains("  Open: 101 Beginner piecing\n")
   })
 }
+
+test "a new quilt's classes don't depend on its name, whatever is on record" with scenarios {
+  with_example(() => {
+    write_file("fair/quilts.csv", example_quilts + "Q1 (new),Tulip,,2010,Gus,,,\n")
+    ledger = read_ledger("fair")
+    advice = run_command("fair new-entry Rose --finished 2027 --pieced-by Eve").stdout
+    for _, quilt in ledger.quilts {
+      for name in [quilt.id, quilt.name] + quilt.former_names {
+        expect run_command("fair new-entry '{name}' --finished 2027 --pieced-by Eve")
+          == CommandResult { stdout: advice.replace("Rose", name) }
+      }
+    }
+  })
+}
