@@ -15,7 +15,7 @@ SPEC.md leaves these open. Each says what the program does today.
   or left out.
 - **What if a quilt comes back under a new name and a new id?** The records can't show that it's the
   same quilt. Its classes are listed, under a warning that names each other quilt with the same
-  makers and year, or with a maker in common and any name that it has had.
+  makers and year, or with a maker in common and any name or id that it has had.
 
 ## Rules that must always hold
 1. A win in a class with too few entrants never moves anybody up.

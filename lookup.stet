@@ -86,7 +86,7 @@ pub fn lookalikes(ledger: Ledger, quilt: Quilt) -> List<Quilt> {
     }
 
     is_twin = other.finished == quilt.finished and quilters(other) == makers
-    if is_twin or names_of(other).has_any(names) { copy other } else { none }
+    if is_twin or has_had_any(other, names) { copy other } else { none }
   })
 }
 
@@ -96,12 +96,22 @@ fn quilters(quilt: Quilt) -> Set<NameKey> {
   Set.of(quilt.makers.map((role, _) => role.quilter))
 }
 
+// A quilt is known by its id too.
 fn names_of(quilt: Quilt) -> Set<NameKey> {
-  claim every name: NameKey { result.has(name) == quilt.was_ever_called(name) }
+  claim every name: NameKey {
+    result.has(name) == (quilt.was_ever_called(name) or name == key_of(quilt.id))
+  }
 
   var names = Set.of(quilt.former_names.map(former => key_of(former)))
   _ = names.add(key_of(quilt.name))
+  _ = names.add(key_of(quilt.id))
   names
+}
+
+fn has_had_any(quilt: Quilt, names: Set<NameKey>) -> Bool {
+  claim every name in names { result or not quilt.was_ever_called(name) }
+
+  names_of(quilt).has_any(names)
 }
 
 spec fn share_a_maker(a: Quilt, b: Quilt) -> Bool {

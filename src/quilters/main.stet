@@ -7,7 +7,7 @@ import quilters/advice
 import quilters/entries { Entry }
 import quilters/ledger { Ledger }
 import quilters/lookup
-import quilters/names { is_blank, names_in }
+import quilters/names { is_blank, key_of, names_in }
 import quilters/quilts { Description, Maker }
 import quilters/reports
 import quilters/rules { Skill, Year }
@@ -44,18 +44,24 @@ NewQuilt is cli.Cli {
   paid_stitcher as "--paid-stitcher NAME"
 }
 
-// A new quilt has no id yet, so its name stands in for one.
-fn NewQuilt.description(self, name: Str) -> Description {
+fn NewQuilt.description(self, id: Str, name: Str) -> Description {
   makers = makers_in(@pieced_by, :piecing, is_paid: false)
     + makers_in(@stitched_by, :stitching, is_paid: false)
     + makers_in(@paid_piecer, :piecing, is_paid: true)
     + makers_in(@paid_stitcher, :stitching, is_paid: true)
-  Description { id: name, name, finished: @finished, makers }
+  Description { id, name, finished: @finished, makers }
 }
 
 // As in quilts.csv, one value may hold several names.
 fn makers_in(values: [Text], skill: Skill, is_paid: Bool) -> List<Maker> {
   values.flat_map(value => names_in(value)).map(name => Maker { name, skill, is_paid })
+}
+
+// A new quilt has no id yet, and its name may be another's id.
+fn unused_id(ledger: Ledger, name: Str) -> Text {
+  var id = copy name
+  while ledger.quilts.has(key_of(id)) { id.add(" (new)") }
+  id
 }
 
 fn read_ledger(folder: Path) -> Ledger {
@@ -72,8 +78,9 @@ fn answer(take ledger: Ledger, command: Command) -> Text {
     :quilts => reports.eligibilities(ledger)
     :entry(quilt) => advice.explain(Entry(ledger, lookup.find_id(ledger, quilt)))
     :new_entry(name, quilt) => {
-      ledger.add_quilt(quilt.description(name))
-      advice.explain(Entry(ledger, name))
+      id = unused_id(ledger, name)
+      ledger.add_quilt(quilt.description(id, name))
+      advice.explain(Entry(ledger, id))
     }
   }
 }

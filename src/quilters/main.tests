@@ -145,9 +145,11 @@ test "new-entry offers nothing to a quilt that's already too old" with scenarios
   })
 }
 
-test "new-entry warns of a retired quilt that comes back under a new name" with scenarios {
+test "new-entry warns of a retired quilt that comes back under a new name, or its id"
+    with scenarios {
   with_example(() => {
-    result = run_command("fair new-entry 'Fresh Start' --finished 2023 --pieced-by 'Ann Lee'")
+    quilt = each("'Fresh Start' --finished 2023", "Q1 --finished 2027")
+    result = run_command("fair new-entry {quilt} --pieced-by 'Ann Lee'")
     expect result.stdout.lines()[2]
       == "Check that it isn't Q1, Prairie Dawn (formerly Harvest Star): retired for its wins."
   })
@@ -155,8 +157,6 @@ test "new-entry warns of a retired quilt that comes back under a new name" with 
 
 test "new-entry refuses a quilt that can't be new" with scenarios {
   with_example(() => {
-    expect run_command("fair new-entry Q1 --finished 2027 --pieced-by Ann")
-      == refused(1, "a quilt with the id Q1 is already on record")
     expect run_command("fair new-entry Rose --finished 2028 --pieced-by Ann")
       == refused(1, "2028 is after the year in the rules")
     expect run_command("fair new-entry Rose --finished 2027")
