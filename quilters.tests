@@ -136,3 +136,7 @@ test "in every list of names, any semicolon separates two, and a break alone is 
     expect (quilt_with(column, "Ann{char}Lee;Eve") is none) == is_break
   }
 }
+
+test "a last line with just a space is an empty row" {
+  expect problem(quilts: example_quilts + " \n") is none
+}
