@@ -140,3 +140,20 @@ test "in every list of names, any semicolon separates two, and a break alone is 
 test "a last line with just a space is an empty row" {
   expect problem(quilts: example_quilts + " \n") is none
 }
+
+test "an empty row of any width, on any line, changes only the later lines' numbers" {
+  empty = List<Text>.filled(each(1, 2, 7, 8, 9), each("", " ", "\u{a0}\u{200b}")).join(",")
+  var lines = example_quilts.lines().map(line => copy line)
+  lines.insert(each(0..=lines.size), empty)
+  ending = each("\n", "\r\n")
+  quilts = lines.join(ending) + ending
+  expect load(example_rules, quilts, example_ribbons).quilts
+    == load(example_rules, example_quilts, example_ribbons).quilts
+  expect problem(quilts: quilts + ",Rose,,2026,Ann Lee,,,")
+    == "quilts.csv: line 7: a quilt's id can't be blank"
+}
+
+test "a line inside a quoted cell isn't an empty row" {
+  quilts = example_quilts + "Q5,\"\"\"Rose\n,\nRed\",,2026,Ann Lee,,,\n"
+  expect load(example_rules, quilts, example_ribbons).quilt("Q5").name == "\"Rose\n,\nRed"
+}
