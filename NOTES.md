@@ -44,7 +44,8 @@ SPEC.md leaves these open. Each says what the program does today.
 - A quilt is offered only the classes that list its division. To let quilters enter above theirs,
   list the lower divisions in the class too. It's offered none in a skill that nobody did.
 - The first bad row or unknown rule stops the run, and nothing is reported from the rest. Extra
-  columns and empty rows are ignored.
+  columns and empty rows are ignored, but no two columns may have the same heading.
+- A skill is written in lower case, and a class spells its divisions exactly as the rules do.
 - A name in a `paid_for_` column has to be among that skill's makers too.
 - `entry` tries what it's given as an id before it tries it as a name. It refuses a name that
   several quilts have had.

@@ -79,13 +79,14 @@ pub fn load(rules_json: Str, quilts_csv: Str, ribbons_csv: Str) -> Ledger fails 
 }
 
 fn for_each_row<Row: csv.Csv + Owned, E: Shown>(text: Str, handle: fn(Row) fails E) {
-  var reader = csv.named_reader(text, ',')
+  cleared = with_empty_rows_cleared(text)
+  var reader = csv.named_reader(cleared, ',')
   reader.rename_columns(name => name.trim().lower_ascii())
 
   // A file that has lost its header, or all of its lines, mustn't pass for an empty history.
   for column in csv.column_names<Row>() {
     if not reader.names.has(column) {
-      fail BadRow { line: 1, message: "no column is called {column}" }
+      fail BadRow { line: reader.line, message: "no column is called {column}" }
     }
   }
 
@@ -94,6 +95,22 @@ fn for_each_row<Row: csv.Csv + Owned, E: Shown>(text: Str, handle: fn(Row) fails
     row = reader.decode<Row>(csv.RecordOptions { trim_cells: true })
     handle(row) catch e { fail BadRow { line: reader.line, message: "{e}" } }
   }
+}
+
+// The reader skips a line with nothing on it, but takes one with a space or a comma for a row or
+// the header. Every line keeps its number.
+fn with_empty_rows_cleared(text: Str) -> Text {
+  var cleared = "", is_in_quotes = false
+  cleared.reserve(text.size + 1)
+  for line in text.split('\n') {
+    // Zero bytes are what a crash leaves in place of lost rows, so the reader has to see them.
+    is_empty = line.split(',').all(cell => is_blank(cell)) and not line.has(0)
+    if is_in_quotes or not is_empty { cleared.add(line) }
+    cleared.add("\n")
+    if line.count("\"") % 2 == 1 { is_in_quotes = not is_in_quotes }
+  }
+
+  cleared
 }
 
 fn add_quilt(edit ledger: Ledger, row: QuiltRow) {

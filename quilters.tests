@@ -86,6 +86,7 @@ test "someone who was paid for one skill has to be listed for that skill" {
 test "a file without its header isn't an empty history" {
   expect problem(ribbons: each("", "2021,State Fair,Open,piecing,9,1,Q2\n"))
     == "ribbons.csv: line 1: no column is called year"
+  expect problem(ribbons: ",\nyear\n") == "ribbons.csv: line 2: no column is called fair"
   expect problem(ribbons: example_ribbons.lines()[0]) is none
 }
 
@@ -156,4 +157,9 @@ test "an empty row of any width, on any line, changes only the later lines' numb
 test "a line inside a quoted cell isn't an empty row" {
   quilts = example_quilts + "Q5,\"\"\"Rose\n,\nRed\",,2026,Ann Lee,,,\n"
   expect load(example_rules, quilts, example_ribbons).quilt("Q5").name == "\"Rose\n,\nRed"
+}
+
+test "rows that a crash has zeroed aren't an empty row" {
+  expect problem(ribbons: example_ribbons + "\u{0}".repeat(50))
+    == "ribbons.csv: a row has a different number of cells than the header, on line 10"
 }
