@@ -24,6 +24,10 @@ pub fn Entry.eligibility(self) -> Eligibility {
   claim (result is :retired(_))
     == (@quilt.wins(rules) >= rules.retire_after_wins
       or rules.year - @quilt.finished > rules.max_age)
+  claim if result is :eligible(wins_left, last_year) {
+    @quilt.wins(rules) + wins_left == rules.retire_after_wins
+      and last_year - @quilt.finished == rules.max_age
+  }
 
   @quilt.eligibility(@ledger.rules)
 }

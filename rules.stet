@@ -54,6 +54,15 @@ pub fn Rules.credit_after(self, credit: Credit, ribbon: Ribbon) -> Credit {
   // No ribbon moves anyone down.
   claim @level(result) >= @level(credit)
 
+  // A win is counted once, as contested or as thin, and no other ribbon is.
+  claim result.wins + result.thin_wins
+    == credit.wins + credit.thin_wins + (if ribbon.place <= @winning_places { 1 } else { 0 })
+  claim if ribbon.entrants < @min_entrants {
+    result.wins == credit.wins
+  } else {
+    result.thin_wins == credit.thin_wins
+  }
+
   if @is_contested_win(ribbon) { return Credit { ..credit, wins: credit.wins + 1 } }
   if @is_thin_win(ribbon) { return Credit { ..credit, thin_wins: credit.thin_wins + 1 } }
   credit
