@@ -15,7 +15,18 @@ SPEC.md leaves these open. Each says what the program does today.
   or left out.
 - **What if a quilt comes back under a new name and a new id?** The records can't show that it's the
   same quilt. Its classes are listed, under a warning that names each other quilt with the same
-  makers and year, or with a maker in common and any name or id that it has had.
+  makers and year, or with a maker in common and any name or id that it has had. There's no warning
+  if its name and its makers have both changed, and none in the table of quilts.
+- **Should a name that isn't on record be questioned?** It's taken for a new beginner. That goes for
+  `Lee, Ann` and `Jose` for `José`, and for `Ann Lee and Bea Cho`, which is one person, so their
+  quilt is offered the beginners' class. The program could instead refuse a comma, `&` or `and`,
+  which would turn away some guilds and businesses, or check names against a roster.
+- **May a former name hold a semicolon?** No. `Stars; Stripes` becomes two former names. The quilt
+  keeps its record, but isn't found, or warned of, by that whole name. The alternative is another
+  separator for that column.
+- **Should rules be refused if paid work can never lead to a division that's for paid work alone?**
+  That happens when a higher one takes paid work too. They're accepted, everyone who was paid goes
+  to the higher one, and the lower one stays empty.
 
 ## Rules that must always hold
 1. A win in a class with too few entrants never moves anybody up.
@@ -28,11 +39,11 @@ SPEC.md leaves these open. Each says what the program does today.
 
 ## Other rules
 - Names and ids match whatever their case, their spacing, or the style of a hyphen, an apostrophe or
-  a quotation mark. Characters that can't be seen are ignored, but `De Vries` isn't `DeVries`. Two
-  quilters with the same name need different spellings.
+  a quotation mark. Characters that can't be seen are ignored, but `De Vries` isn't `DeVries`.
+  Accents count, and so does the dot of a Turkish İ. Two quilters with the same name need different
+  spellings.
 - Only a semicolon separates names in a cell or an option. A line break or a tab with no semicolon
-  beside it is refused, since it could be between two names or inside one. A former name can't hold
-  a semicolon.
+  beside it is refused, since it could be between two names or inside one.
 - Someone who is listed twice for a skill on a quilt is one maker, and is paid if either says so.
 - A quilt that has won too much and is also too old is reported as having won too much.
 - A ribbon is refused if nobody is listed for the skill that it judged. A quilt that was finished

@@ -102,9 +102,11 @@ These hold of the library's calls, for any rules and any history.
   classes in that skill that list that division. So it's never offered a class that's for beginners
   alone if someone more advanced did that work.
 - A quilt is retired just when it has reached the limit on wins or passed the limit on age, and it's
-  then offered no class.
+  then offered no class. Until then, its wins left and its last year are what those limits leave.
 - `find_id` finds a quilt by its id. It also finds it by each name that it has had, unless that name
   is some quilt's id. If several quilts have had the name, it refuses and lists them all.
+- `lookalikes` lists every other quilt that has a maker in common with this one and has ever had one
+  of its names, past or present.
 - For any ribbon that could be recorded, a forecast's promotions and eligibility are just what
   recording it would bring about, and each promotion has the name of the maker who would move up.
   Among wins in a skill, all that matters is whether the class is thin.
@@ -117,13 +119,15 @@ time.
 
 ## What's only tested
 Reading the files and the command line, and so turning rows and options into those calls. Also
-matching names, the reason for a refusal, the warning about a quilt that looks already on record,
-the "Thin wins" column, the exit codes and all that's printed.
+matching names, the reason for a refusal, which other quilts `lookalikes` lists, the "Thin wins"
+column, the exit codes and all that's printed. Names are tried with every space, dash and unseen
+character that Unicode has.
 
 Generated histories are compared with a slow model, from the files' text to the printed tables and
 advice. They have up to three quilters and four divisions, with shared and paid work, ties, thin
 classes, classes for several divisions, and renamed, new and old quilts. A script runs each command
-on 100,000 quilts and 300,000 ribbons, which takes about half a second and 200 MB.
+on 100,000 quilts and 300,000 ribbons, which takes about half a second and 200 MB. Another adds the
+library to a new project and calls it.
 
 Nothing can tell that two spellings are one quilter, or that two ids are one quilt. NOTES.md has the
 choices that the judges should confirm.
