@@ -29,7 +29,11 @@ fn is_unseen(char: Char) -> Bool {
 
 fn plain_mark(char: Char) -> Char {
   // What gets typed for an apostrophe, and the Hawaiian ʻokina, which is often typed as one.
-  if char is '"' | 'ʼ' | 'ʻ' | 'ʹ' | '´' | '`' | '′' | '＇' { return '\'' }
+  if char is 'ʼ' | 'ʻ' | 'ʹ' | '´' | '`' | '′' | '＇' { return '\'' }
+
+  // Unicode files these under other categories than the ones below.
+  if char is '"' | '\u{ff02}' | '‚' | '„' { return '\'' }
+  if char == '\u{2212}' { return '-' }
   match unicode.category(char) {
     :initial_punctuation | :final_punctuation => '\''
     :dash_punctuation => '-'

@@ -25,8 +25,11 @@ test "no character that can't be seen makes another name, wherever it is" {
 
 test "no style of space, hyphen or quotation mark makes another name" {
   for char in chars_with("White_Space") { expect key_of("Ann{char}Lee") == key_of("Ann Lee") }
-  for char in chars_with("Pd") { expect key_of("Smith{char}Day") == key_of("Smith-Day") }
-  for char in chars_with("Pi") + chars_with("Pf") {
+  for char in chars_with("Pd") + ['\u{2212}'] {
+    expect key_of("Smith{char}Day") == key_of("Smith-Day")
+  }
+
+  for char in chars_with("Pi") + chars_with("Pf") + ['\u{ff02}', '‚', '„'] {
     expect key_of("Jo {char}JJ{char} Day") == key_of(`Jo "JJ" Day`)
   }
 }

@@ -172,7 +172,8 @@ test "two makers on two lines of a cell aren't taken for one new beginner" with 
     write_file("fair/quilts.csv", example_quilts + "Q5,Rose,,2026,\"Ann Lee\nEve Park\",,,\n")
     expect run_command("fair entry Q5") == refused(
       1,
-      "quilts.csv: line 6: put a semicolon between Ann Lee and Eve Park, or a space if they're one name",
+      "quilts.csv: line 6: put a semicolon between Ann Lee and Eve Park,"
+        + " or a space if they're one name",
     )
   })
 }
