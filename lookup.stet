@@ -81,10 +81,7 @@ pub fn lookalikes(ledger: Ledger, quilt: Quilt) -> List<Quilt> {
   names = names_of(quilt)
   makers = quilters(quilt)
   ledger.quilts.filter_map((_, other) => {
-    if other.id == quilt.id or not other.makers.any((role, _) => makers.has(role.quilter)) {
-      return none
-    }
-
+    if other.id == quilt.id or not was_made_by_any(other, makers) { return none }
     is_twin = other.finished == quilt.finished and quilters(other) == makers
     if is_twin or has_had_any(other, names) { copy other } else { none }
   })
@@ -106,6 +103,12 @@ fn names_of(quilt: Quilt) -> Set<NameKey> {
   _ = names.add(key_of(quilt.name))
   _ = names.add(key_of(quilt.id))
   names
+}
+
+fn was_made_by_any(quilt: Quilt, makers: Set<NameKey>) -> Bool {
+  claim every role, _ in quilt.makers { result or not makers.has(role.quilter) }
+
+  quilt.makers.any((role, _) => makers.has(role.quilter))
 }
 
 fn has_had_any(quilt: Quilt, names: Set<NameKey>) -> Bool {
