@@ -56,6 +56,8 @@ pub fn find_id(ledger: Ledger, id_or_name: Str) -> Text fails NotFound {
     if quilt.was_ever_called(key) { ids.has(quilt.id) }
   }
 
+  prove ids.size == ledger.quilts.values().count(quilt => quilt.was_ever_called(key))
+
   match ids {
     [] => fail NotFound.no_such_quilt(id_or_name)
     [id] => id
