@@ -199,3 +199,73 @@ test "a new quilt's classes don't depend on its name, whatever is on record" wit
     }
   })
 }
+
+const maker_options: [Str] = ["--pieced-by", "--stitched-by", "--paid-piecer", "--paid-stitcher"]
+
+// One command line for each command.
+const commands: [Str] = [
+  "standings",
+  "quilts",
+  "entry Q4",
+  "new-entry Tulip --finished 2027 --pieced-by Eve",
+]
+
+fn joined_makers(name: Str, join: Str) -> Text {
+  "{name} may be more than one maker, so put semicolons between makers,"
+    + " or write one maker's name without \"{join}\""
+}
+
+test "new-entry doesn't take joined makers for one new beginner" with scenarios {
+  with_example(() => {
+    for option in maker_options {
+      command = "fair new-entry Rose --finished 2027 {option}"
+      for (name, join) in [
+        ("Ann Lee and Bea Cho", "and"),
+        ("Ann Lee AND Bea Cho", "and"),
+        ("Ann Lee&Bea Cho", "&"),
+        ("Ann Lee + Bea Cho", "+"),
+        ("Ann Lee/Bea Cho", "/"),
+        ("Lee, Ann", ","),
+      ] {
+        expect run_command("{command} '{name}'") == refused(1, joined_makers(name, join))
+      }
+
+      expect run_command("{command} 'Ann Lee; and Bea Cho'")
+        == refused(1, joined_makers("and Bea Cho", "and"))
+    }
+  })
+}
+
+test "a win by joined makers stops every command, until a semicolon parts them" with scenarios {
+  with_example(() => {
+    write_file(
+      "fair/ribbons.csv",
+      example_ribbons + "2026,State Fair,Team piecing,piecing,8,1,Q5\n",
+    )
+    write_file("fair/quilts.csv", example_quilts + "Q5,Rose,,2026,Ann Lee & Bea Cho,,,\n")
+    for command in commands {
+      expect run_command("fair {command}")
+        == refused(1, "quilts.csv: line 6: " + joined_makers("Ann Lee & Bea Cho", "&"))
+    }
+
+    write_file("fair/quilts.csv", example_quilts + "Q5,Rose,,2026,Ann Lee; Bea Cho,,,\n")
+    rows = run_command("fair standings").stdout.lines().map(row => row.words().list().join(" "))
+    expect rows.has("Ann Lee piecing Advanced 4 0 -")
+    expect rows.has("Bea Cho piecing Intermediate 2 0 2 wins")
+  })
+}
+
+test "a quilt's names may hold a join, and a maker's may hold the letters of one" with scenarios {
+  with_example(() => {
+    result = run_command(
+      "fair new-entry 'Stars and Stripes, Again' --finished 2027"
+        + " --pieced-by 'Sandy Anderson; Ann Lee-Rand'"
+    )
+    expect result.exit_code == 0
+      and result.stdout.lines()
+        .has("In piecing it enters as Beginner, the division of Sandy Anderson and Ann Lee-Rand.")
+
+    write_file("fair/quilts.csv", example_quilts + "Q5,Rose,Sun & Moon,2026,Cy Ortiz,,,\n")
+    expect run_command("fair entry 'Sun & Moon'").stdout.starts_with("Rose (formerly Sun & Moon)\n")
+  })
+}
