@@ -106,8 +106,8 @@ test "a cell that looks empty is empty" {
     == "quilts.csv: line 6: a quilt's id can't be blank"
 }
 
-// Loads a quilt by Ann Lee and Eve that has this cell, or returns none if its row is refused.
-fn quilt_with(column: Str, cell: Str) -> Quilt? {
+// Adds a row to the example, for a quilt by Ann Lee and Eve that has this cell.
+fn quilts_with(column: Str, cell: Str) -> Text {
   cells = example_quilts.lines()[0].split(',').map(heading => match heading {
     "id" | "name" => "Q5"
     "finished" => "2026"
@@ -116,8 +116,12 @@ fn quilt_with(column: Str, cell: Str) -> Quilt? {
     else => ""
   })
 
-  quilts = example_quilts + cells.join(",")
-  ledger = load(example_rules, quilts, example_ribbons) catch _ { return none }
+  example_quilts + cells.join(",")
+}
+
+// Loads that quilt, or returns none if its row is refused.
+fn quilt_with(column: Str, cell: Str) -> Quilt? {
+  ledger = load(example_rules, quilts_with(column, cell), example_ribbons) catch _ { return none }
   copy ledger.quilt("Q5")
 }
 
@@ -162,4 +166,29 @@ test "a line inside a quoted cell isn't an empty row" {
 test "rows that a crash has zeroed aren't an empty row" {
   expect problem(ribbons: example_ribbons + "\u{0}".repeat(50))
     == "ribbons.csv: a row has a different number of cells than the header, on line 10"
+}
+
+test "in every list of makers, each style of a joining mark is refused, and no other mark is" {
+  column = each("pieced_by", "stitched_by", "paid_for_piecing", "paid_for_stitching")
+  for code in u32(0)..0x10000 {
+    char = Char.of(code) else continue
+    plain = unicode.nfkc("{char}")
+    if plain.size != 1 or plain == "\"" or not unicode.is_punctuation_or_symbol(char) { continue }
+
+    // A paid name is also refused if it's a stranger's, so the reason matters.
+    message = problem(quilts: quilts_with(column, "Eve; Ann Lee{char}Eve")) else ""
+    expect message.starts_with("quilts.csv: line 6: Ann Lee{char}Eve may be more than one maker")
+      == ",&+/".contains(plain)
+  }
+}
+
+test "whatever isn't a maker's name may hold a join" {
+  text = each("A, B", "A & B", "A + B", "A/B", "A and B")
+  ledger = load(
+    example_rules.replace("101 Beginner piecing", text),
+    example_quilts + "\"{text}\",\"{text}\",\"{text}\",2026,Eve,,,\n",
+    example_ribbons + "2026,\"{text}\",\"{text}\",piecing,8,1,\"{text}\"\n",
+  )
+  expect ledger.quilt(text).name == text and ledger.quilt(text).former_names == [text]
+  expect ledger.credit(piecing("Eve")) == Credit { wins: 1 }
 }

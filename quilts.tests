@@ -48,3 +48,8 @@ test "a quilt needs a name and a named maker" {
   expect Quilt(made_by([])) fails :no_maker
   expect Quilt(made_by([piecer(" ")])) fails :blank_maker
 }
+
+test "a maker who is passed singly may have a join in their name" {
+  guild = piecer("Pins, Needles & Thread and Co")
+  expect Quilt(made_by([guild])).makers.values() == [guild]
+}

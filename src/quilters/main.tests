@@ -269,3 +269,57 @@ test "a quilt's names may hold a join, and a maker's may hold the letters of one
     expect run_command("fair entry 'Sun & Moon'").stdout.starts_with("Rose (formerly Sun & Moon)\n")
   })
 }
+
+// What a clerk might type in a list of makers, and how a judge would read it.
+table Typed  | typed: Str  | reads_as: Str {
+  name       | "Sy"        | "sy"
+  word       | "and"       | "and"
+  capitals   | " AnD "     | " and "
+  split_word | "a\u{ad}nd" | "and"
+  with_word  | " with "    | " with "
+  comma      | ","         | ","
+  ampersand  | "&"         | "&"
+  plus       | "+"         | "+"
+  slash      | "/"         | "/"
+  hyphen     | "-"         | "-"
+  space      | " "         | " "
+  hard_space | "\u{a0}"    | " "
+  unseen     | "\u{200b}"  | ""
+  semicolon  | ";"         | ";"
+}
+
+type TypedList = List<Typed> where it.size <= 6
+
+// Runs the command with this list in each of the four options, and then in each of the four
+// columns.
+fn exit_codes_with(list: Str) -> List<Int> {
+  write_file("fair/quilts.csv", example_quilts)
+  var codes = maker_options.map(
+    option => run_command(
+      "fair new-entry Rose --finished 2027 --pieced-by Eve {option} 'Eve;{list}'"
+    ).exit_code
+  )
+
+  cell = "\"{list}\""
+  for makers in ["{cell},Eve,,", "Eve,{cell},,", "{cell},Eve,{cell},", "Eve,{cell},,{cell}"] {
+    write_file("fair/quilts.csv", example_quilts + "Q5,Rose,,2026,{makers}\n")
+    codes.push(run_command("fair entry Q5").exit_code)
+  }
+
+  codes
+}
+
+test "wherever makers are listed, they're refused just if a name reads as joined" (list: TypedList)
+    with scenarios {
+  with_example(() => {
+    is_joined = list
+      .map(part => part.reads_as)
+      .join("")
+      .split(';')
+      .any(
+        name => name.split(' ').has("and") or [",", "&", "+", "/"].any(mark => name.contains(mark))
+      )
+    expect exit_codes_with(list.map(part => part.typed).join(""))
+      == List.filled(8, if is_joined { 1 } else { 0 })
+  })
+}
