@@ -17,10 +17,6 @@ SPEC.md leaves these open. Each says what the program does today.
   same quilt. Its classes are listed, under a warning that names each other quilt with the same
   makers and year, or with a maker in common and any name or id that it has had. There's no warning
   if its name and its makers have both changed, and none in the table of quilts.
-- **Should a name that isn't on record be questioned?** It's taken for a new beginner. That goes for
-  `Lee, Ann` and `Jose` for `José`, and for `Ann Lee and Bea Cho`, which is one person, so their
-  quilt is offered the beginners' class. The program could instead refuse a comma, `&` or `and`,
-  which would turn away some guilds and businesses, or check names against a roster.
 - **May a former name hold a semicolon?** No. `Stars; Stripes` becomes two former names. The quilt
   keeps its record, but isn't found, or warned of, by that whole name. The alternative is another
   separator for that column.
@@ -36,6 +32,7 @@ SPEC.md leaves these open. Each says what the program does today.
 4. A win goes once to each person who did the work that was judged, and to nobody else.
 5. A quilt that has won too much or grown too old is offered no class.
 6. What we say one more ribbon would change is what it does change.
+7. In a list, makers joined by a comma, `&`, `+`, `/` or `and` are never read as one quilter.
 
 ## Other rules
 - Names and ids match whatever their case, their spacing, or the style of a hyphen, an apostrophe or
@@ -44,6 +41,8 @@ SPEC.md leaves these open. Each says what the program does today.
   spellings.
 - Only a semicolon separates names in a cell or an option. A line break or a tab with no semicolon
   beside it is refused, since it could be between two names or inside one.
+- `and` joins makers where spaces or the name's ends set it off, whatever its case and any unseen
+  characters. The wide and small styles of the joining marks, such as `＆`, are refused too.
 - Someone who is listed twice for a skill on a quilt is one maker, and is paid if either says so.
 - A quilt that has won too much and is also too old is reported as having won too much.
 - A ribbon is refused if nobody is listed for the skill that it judged. A quilt that was finished

@@ -49,8 +49,14 @@ Start from a copy of example/. The files are UTF-8.
 
 **quilts.csv** has a row for each quilt. Its `id` never changes. To rename it, change `name` and put
 the old one in `former_names`. `paid_for_piecing` and `paid_for_stitching` name those in `pieced_by`
-and `stitched_by` who were paid. Separate names with semicolons, since `Ann & Bea` is one person. To
-record paid work on a quilt that was never shown, give it a row too.
+and `stitched_by` who were paid. To record paid work on a quilt that was never shown, give it a row
+too.
+
+Separate makers with semicolons, in those four columns and in `new-entry`'s options. A maker's name
+is refused if it holds a comma, `&`, `+`, `/` or the word `and`, so write `Lee, Ann` or a guild's
+name without them. Other joins, such as `with`, and misspellings still make a new quilter, who is a
+beginner. Quilts' names, ids, fairs and classes may hold any of these, and so may a `Maker` that you
+pass to the library.
 
 **ribbons.csv** has a row for each ribbon: its `year`, `fair`, `class`, the `skill` that was judged,
 the number of `entrants`, the `place`, and the id of the `quilt`.

@@ -62,6 +62,42 @@ pub fn names_in(list: Str) -> List<Text> fails RunTogether {
   names
 }
 
+pub data JoinedMakers { name: Text, join: Text }
+
+pub JoinedMakers is Shown {
+  fn text(self) -> Text {
+    "{@name} may be more than one maker, so put semicolons between makers,"
+      + " or write one maker's name without \"{@join}\""
+  }
+}
+
+// Splits a list of makers as `names_in` does. A name such as "Ann & Bea" may be two people or one
+// guild, and taking two for one would make a new beginner of them, so it's refused.
+pub fn maker_names_in(list: Str) -> List<Text> fails RunTogether | JoinedMakers {
+  names = names_in(list)
+  for name in names {
+    if join_in(name) is some(join) { fail JoinedMakers { name, join } }
+  }
+
+  names
+}
+
+fn join_in(name: Str) -> Text? {
+  for char in name.chars {
+    if is_joining_mark(char) { return "{char}" }
+  }
+
+  if Text(key_of(name)).split(' ').has("and") { "and" } else { none }
+}
+
+// As with semicolons, the wide and small styles count too.
+fn is_joining_mark(char: Char) -> Bool {
+  char is ',' | '，' | '﹐' | '︐'
+    or char is '&' | '＆' | '﹠'
+    or char is '+' | '＋' | '﹢' | '⁺' | '₊' | '\u{fb29}'
+    or char is '/' | '\u{ff0f}'
+}
+
 fn is_break(char: Char) -> Bool { char is '\t'..='\r' | '\u{85}' | '\u{2028}' | '\u{2029}' }
 
 // Leaves out the blank parts, and trims the rest.

@@ -6,7 +6,7 @@ import csv
 import json
 import ./contests { Award }
 import ./ledger { Ledger }
-import ./names { is_blank, key_of, names_in }
+import ./names { is_blank, key_of, maker_names_in, names_in }
 import ./quilts { Description, Maker }
 import ./rules { Positive, Ribbon, Rules, Skill, Year }
 
@@ -124,10 +124,11 @@ fn add_quilt(edit ledger: Ledger, row: QuiltRow) {
 // A paid name that isn't a maker's is refused. Otherwise a "yes" or a misspelling there would leave
 // a professional among the beginners.
 fn makers_in(skill: Skill, makers_cell: Str, paid_cell: Str) -> List<Maker> {
-  everyone = names_in(makers_cell)
+  everyone = maker_names_in(makers_cell)
+  paid_names = maker_names_in(paid_cell)
   listed = Set.of(everyone.map(name => key_of(name)))
-  paid = Set.of(names_in(paid_cell).map(name => key_of(name)))
-  for name in names_in(paid_cell) {
+  paid = Set.of(paid_names.map(name => key_of(name)))
+  for name in paid_names {
     if not listed.has(key_of(name)) { fail PaidStranger { name, skill } }
   }
 

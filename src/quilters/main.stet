@@ -7,7 +7,7 @@ import quilters/advice
 import quilters/entries { Entry }
 import quilters/ledger { Ledger }
 import quilters/lookup
-import quilters/names { is_blank, key_of, names_in }
+import quilters/names { is_blank, key_of, maker_names_in }
 import quilters/quilts { Description, Maker }
 import quilters/reports
 import quilters/rules { Skill, Year }
@@ -54,7 +54,7 @@ fn NewQuilt.description(self, id: Str, name: Str) -> Description {
 
 // As in quilts.csv, one value may hold several names.
 fn makers_in(values: [Text], skill: Skill, is_paid: Bool) -> List<Maker> {
-  values.flat_map(value => names_in(value)).map(name => Maker { name, skill, is_paid })
+  values.flat_map(value => maker_names_in(value)).map(name => Maker { name, skill, is_paid })
 }
 
 // A new quilt has no id yet, and its name may be another's id.
