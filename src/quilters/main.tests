@@ -323,3 +323,40 @@ test "wherever makers are listed, they're refused just if a name reads as joined
       == List.filled(8, if is_joined { 1 } else { 0 })
   })
 }
+
+test "quilts warns, below its table, of each quilt that may be another" with scenarios {
+  with_example(() => {
+    write_file(
+      "fair/quilts.csv",
+      example_quilts + """
+        Q5,Fresh Start,Prairie Dawn,2023,Ann Lee,Ann Lee,,
+        Q6,log cabin,,2026,Bea Cho; Cy Ortiz,,,
+        Q7,Tulip,,2026,Ann Lee; Bea Cho,,,
+        """,
+    )
+    expect run_command("fair quilts") == printed("""
+      Id  Quilt                                 Finished  Wins  Eligibility
+      Q1  Prairie Dawn (formerly Harvest Star)      2023     3  retired for its wins
+      Q2  Log Cabin                                 2020     2  retired for its age
+      Q3  Log Cabin                                 2025     1  2 wins left, through 2030
+      Q4  Two Sisters                               2026     1  2 wins left, through 2031
+      Q5  Fresh Start (formerly Prairie Dawn)       2023     0  3 wins left, through 2028
+      Q6  log cabin                                 2026     0  3 wins left, through 2031
+      Q7  Tulip                                     2026     0  3 wins left, through 2031
+
+      Check that Q3 isn't Q6, log cabin: 3 wins left, through 2031.
+      Check that Q5 isn't Q1, Prairie Dawn (formerly Harvest Star): retired for its wins.
+      Check that Q6 isn't Q2, Log Cabin: retired for its age.
+      """)
+    expect warnings_of("entry Q6") == [
+      "Check that it isn't Q2, Log Cabin: retired for its age.",
+      "Check that it isn't Q3, Log Cabin: 2 wins left, through 2030.",
+    ]
+  })
+}
+
+fn warnings_of(command: Str) -> List<Text> {
+  result = run_command("fair {command}")
+  expect result.exit_code == 0
+  result.stdout.lines().filter(line => line.starts_with("Check that")).map(line => copy line)
+}
