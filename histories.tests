@@ -72,6 +72,8 @@ pub fn Piece.makers(self, skill: Skill) -> List<Int> {
   [0, 1, 2].filter(person => @work_of(person, skill) != :nothing)
 }
 
+pub fn Piece.people(self) -> List<Int> { @makers(:piecing) + @makers(:stitching) }
+
 pub fn Contest.entrants(self) -> Int {
   max(@placings.size, @placings.map(placing => Int(placing.place)).max() else 1) + @unplaced
 }

@@ -154,6 +154,22 @@ fn model_eligibility(history: History, id: Int) -> Text {
   "{wins_left.with_noun("win")} left, through {fair_year + years_left}"
 }
 
+// Every quilt is called Star, so a maker in common is enough. warnings.tests varies the names.
+fn model_warnings(history: History) -> List<Text> {
+  var lines = List<Text>()
+  for id, piece in history.pieces {
+    if model_is_retired(history, id) { continue }
+    for other, theirs in history.pieces {
+      if other == id or not piece.people().any(person => theirs.people().has(person)) { continue }
+      summary = "{model_title(history, other)}: {model_eligibility(history, other)}"
+      lines.push("Check that {id} isn't {other}, {summary}.")
+      break
+    }
+  }
+
+  if lines.is_empty() { [] } else { [""] + lines }
+}
+
 // Leaves out a table's heading and padding.
 fn rows_of(printed: Str) -> List<Text> {
   printed.lines()[1..].map(row => row.words().list().join(" "))
@@ -163,10 +179,11 @@ test "the printed tables match the model" (drawn: History) {
   history = drawn.possible()
   ledger = load(history)
   expect rows_of(reports.standings(ledger)) == model_standings(history)
-  expect rows_of(reports.eligibilities(ledger)) == List.filled_by(history.pieces.size, id => {
-    "{id} {model_title(history, id)} {fair_year - history.pieces[id].age} "
-      + "{model_quilt_wins(history, id)} {model_eligibility(history, id)}"
-  })
+  expect rows_of(reports.eligibilities(ledger))
+    == List.filled_by(history.pieces.size, id => {
+      "{id} {model_title(history, id)} {fair_year - history.pieces[id].age} "
+        + "{model_quilt_wins(history, id)} {model_eligibility(history, id)}"
+    }) + model_warnings(history)
 }
 
 fn model_changes(history: History, id: Int, skill: Skill, entrants: Int) -> List<Text> {
