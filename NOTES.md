@@ -13,10 +13,6 @@ SPEC.md leaves these open. Each says what the program does today.
 - **When does a promotion take effect?** At once. A ribbon from earlier in the fair's year counts.
 - **Can a class judge both skills?** No. A Best of Show ribbon has to be recorded under one skill,
   or left out.
-- **What if a quilt comes back under a new name and a new id?** The records can't show that it's the
-  same quilt. Its classes are listed, under a warning that names each other quilt with the same
-  makers and year, or with a maker in common and any name or id that it has had. There's no warning
-  if its name and its makers have both changed, and none in the table of quilts.
 - **May a former name hold a semicolon?** No. `Stars; Stripes` becomes two former names. The quilt
   keeps its record, but isn't found, or warned of, by that whole name. The alternative is another
   separator for that column.
@@ -33,6 +29,8 @@ SPEC.md leaves these open. Each says what the program does today.
 5. A quilt that has won too much or grown too old is offered no class.
 6. What we say one more ribbon would change is what it does change.
 7. In a list, makers joined by a comma, `&`, `+`, `/` or `and` are never read as one quilter.
+8. The table never shows wins left for a quilt, without a warning, when it shares a name and a maker
+   with another.
 
 ## Other rules
 - Names and ids match whatever their case, their spacing, or the style of a hyphen, an apostrophe or
@@ -57,5 +55,7 @@ SPEC.md leaves these open. Each says what the program does today.
   columns and empty rows are ignored, but no two columns may have the same heading.
 - A skill is written in lower case, and a class spells its divisions exactly as the rules do.
 - A name in a `paid_for_` column has to be among that skill's makers too.
+- A warning that a quilt may be another changes neither its classes nor the exit code. A maker in
+  common counts whichever skill they did on each.
 - `entry` tries what it's given as an id before it tries it as a name. It refuses a name that
   several quilts have had.

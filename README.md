@@ -28,6 +28,13 @@ The third begins:
         Nobody moves up.
         The quilt has 1 win left.
 
+A retired quilt may come back under a new id. So `entry` and `new-entry` warn of each other quilt that
+has the same makers and year, or that shares both a maker and a name, where former names and ids
+count. Below its table, `quilts` warns of each quilt with wins left that shares a maker and a name
+with another, and names the first such other:
+
+    Check that Q5 isn't Q1, Prairie Dawn (formerly Harvest Star): retired for its wins.
+
 It exits with 1 if it refuses a record or a quilt, 2 for a wrong command line or a file that can't
 be read, and 3 if output was lost.
 

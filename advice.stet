@@ -5,7 +5,7 @@ import printf
 import ./entries { Entry }
 import ./forecasts { forecast }
 import ./lookup { lookalikes }
-import ./reports { title }
+import ./reports { title, warning }
 import ./rules { Level, Ribbon, Skill }
 
 pub fn explain(entry: Entry) -> Text {
@@ -17,8 +17,7 @@ pub fn explain(entry: Entry) -> Text {
   ]
 
   for other in lookalikes(entry.ledger, quilt) {
-    eligibility = other.eligibility(entry.ledger.rules)
-    lines.push("Check that it isn't {other.id}, {title(other)}: {eligibility}.")
+    lines.push(warning("it", other, entry.ledger.rules))
   }
 
   if entry.eligibility() is :retired(_) {

@@ -89,6 +89,36 @@ pub fn lookalikes(ledger: Ledger, quilt: Quilt) -> List<Quilt> {
   })
 }
 
+// Returns, for each quilt in the ledger's order, the position of the first other quilt that shares
+// both a name and a maker with it. The quilts are grouped by name and then by maker, since
+// `lookalikes` would go through the whole ledger for each one.
+pub fn first_namesakes(ledger: Ledger) -> List<Int?> {
+  quilts = ledger.quilts
+  var firsts = List<Int?>.filled(quilts.size, none)
+  everyone = List.filled_by(quilts.size, at => at)
+  for _, named in grouped(everyone, at => names_of(quilts.value_at(at))) {
+    if named.size == 1 { continue }
+    for _, namesakes in grouped(named, at => quilters(quilts.value_at(at))) {
+      for at in namesakes {
+        first = namesakes.first_where(other => other != at) else continue
+        firsts[at] = min(first, firsts[at] else first)
+      }
+    }
+  }
+
+  firsts
+}
+
+// Lists each position under each of its keys, in the order given.
+fn grouped(positions: [Int], keys_of: fn(Int) -> Set<NameKey>) -> Map<NameKey, List<Int>> {
+  var groups = Map<NameKey, List<Int>>()
+  for at in positions {
+    for key in keys_of(at) { groups.get_or_insert(key, []).push(at) }
+  }
+
+  groups
+}
+
 fn quilters(quilt: Quilt) -> Set<NameKey> {
   claim every role, _ in quilt.makers { result.has(role.quilter) }
 

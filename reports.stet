@@ -1,11 +1,13 @@
 // The tables of every quilter and every quilt.
 pub module
 
+import printf
 import unicode
 import ./ledger { Ledger }
+import ./lookup { first_namesakes }
 import ./names { NameKey }
 import ./quilts { Quilt, Role }
-import ./rules { Skill }
+import ./rules { Rules, Skill }
 
 // Has a row for each quilter in each skill, in order of name.
 pub fn standings(ledger: Ledger) -> Text {
@@ -44,7 +46,7 @@ fn standing_row(ledger: Ledger, name: Str, role: Role) -> List<Text> {
   ]
 }
 
-// Has a row for each quilt, in the order that they were added.
+// Has a row for each quilt, in the order that they were added, and then any warnings.
 pub fn eligibilities(ledger: Ledger) -> Text {
   var rows: List<List<Text>> = [["Id", "Quilt", "Finished", "Wins", "Eligibility"]]
   for _, quilt in ledger.quilts {
@@ -53,7 +55,28 @@ pub fn eligibilities(ledger: Ledger) -> Text {
     rows.push([quilt.id, title(quilt), "{quilt.finished}", "{wins}", "{eligibility}"])
   }
 
-  unicode.format_table(rows, [:left, :left, :right, :right])
+  var text = unicode.format_table(rows, [:left, :left, :right, :right])
+  lines = warnings(ledger)
+  if not lines.is_empty() { text.add("\n") }
+  for line in lines { text.add(printf.replace_control_chars(line) + "\n") }
+  text
+}
+
+// A quilt with wins left may be another that has come back under a new id.
+fn warnings(ledger: Ledger) -> List<Text> {
+  var lines = List<Text>()
+  for at, first in first_namesakes(ledger) {
+    other = ledger.quilts.value_at(first else continue)
+    quilt = ledger.quilts.value_at(at)
+    if quilt.eligibility(ledger.rules) is :retired(_) { continue }
+    lines.push(warning(quilt.id, other, ledger.rules))
+  }
+
+  lines
+}
+
+internal fn warning(subject: Str, other: Quilt, rules: Rules) -> Text {
+  "Check that {subject} isn't {other.id}, {title(other)}: {other.eligibility(rules)}."
 }
 
 pub fn title(quilt: Quilt) -> Text {

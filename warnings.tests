@@ -5,7 +5,7 @@ import ./ledger { Ledger }
 import ./quilts { Description, Maker }
 import ./reports
 import ./rules { Rules, Skill }
-import ./samples { sample_rules }
+import ./samples { made_by, piecer, sample_rules }
 
 // The quilt in row n has the id Qn, and the name n is qn, so a name may be a quilt's id.
 type Name = Int where 0 <= it <= 7
@@ -66,4 +66,16 @@ test "the table warns of just the quilts with wins left that share a name and a 
   if not expected.is_empty() { expected.insert(0, "") }
   expect reports.eligibilities(ledger_of(rows)).lines()[1 + rows.size..].map(line => copy line)
     == expected
+}
+
+test "a name or an id can't forge a warning or drive the terminal" {
+  var ledger = Ledger(sample_rules())
+  for id in ["Q1", "Q\n2"] {
+    ledger.add_quilt(Description { ..made_by([piecer("Ann")], id), name: "Star\u{1b}[2J" })
+  }
+
+  expect reports.eligibilities(ledger).lines()[4..] == [
+    "Check that Q1 isn't Q\u{fffd}2, Star\u{fffd}[2J: 3 wins left, through 2029.",
+    "Check that Q\u{fffd}2 isn't Q1, Star\u{fffd}[2J: 3 wins left, through 2029.",
+  ]
 }

@@ -44,6 +44,7 @@ expect_lines 20000 'stitching  *Beginner  *5  *0  1 win$'
 
 "$PROGRAM" . quilts > out
 expect_lines 100000 '1 win left, through 2050$'
+expect_lines 0 'Check that'
 
 "$PROGRAM" . entry 'Rose 99999' > out
 expect_lines 1 '19999 moves up from Beginner to Master'
@@ -52,3 +53,15 @@ expect_lines 2 'The quilt retires'
 "$PROGRAM" . new-entry Tulip --finished 2000 --pieced-by 'ZOË 7' --stitched-by 'Zoë 8' > out
 expect_lines 1 'Open: Novices'
 expect_lines 5 "Check that it isn't"
+
+# The table's warnings mustn't compare every pair, however many quilts share a name or a maker. All
+# of these have had one name. The even ones share a maker too, and each odd one has its own.
+awk 'BEGIN {
+  print "id,name,former_names,finished,pieced_by,stitched_by,paid_for_piecing,paid_for_stitching"
+  for (i = 0; i < 100000; i++)
+    printf "Q%d,Star %d,Rose,2000,Zoë %d,Zoë %d,,\n", i, i, i, i % 2 * i
+}' > quilts.csv
+"$PROGRAM" . quilts > out
+expect_lines 50000 '^Check that'
+expect_lines 49999 "^Check that Q[0-9]*[02468] isn't Q0,"
+expect_lines 1 "^Check that Q0 isn't Q2,"
