@@ -215,6 +215,11 @@ fn joined_makers(name: Str, join: Str) -> Text {
     + " or write one maker's name without \"{join}\""
 }
 
+// Leaves out the table's padding.
+fn standings_rows() -> List<Text> {
+  run_command("fair standings").stdout.lines().map(row => row.words().list().join(" "))
+}
+
 test "new-entry doesn't take joined makers for one new beginner" with scenarios {
   with_example(() => {
     for option in maker_options {
@@ -249,7 +254,7 @@ test "a win by joined makers stops every command, until a semicolon parts them" 
     }
 
     write_file("fair/quilts.csv", example_quilts + "Q5,Rose,,2026,Ann Lee; Bea Cho,,,\n")
-    rows = run_command("fair standings").stdout.lines().map(row => row.words().list().join(" "))
+    rows = standings_rows()
     expect rows.has("Ann Lee piecing Advanced 4 0 -")
     expect rows.has("Bea Cho piecing Intermediate 2 0 2 wins")
   })
@@ -359,4 +364,42 @@ fn warnings_of(command: Str) -> List<Text> {
   result = run_command("fair {command}")
   expect result.exit_code == 0
   result.stdout.lines().filter(line => line.starts_with("Check that")).map(line => copy line)
+}
+
+const professional = `{ "name": "Professional", "paid_work": true }`
+
+fn add_top_division(division: Str) {
+  write_file("fair/rules.json", example_rules.replace(professional, "{professional}, {division}"))
+}
+
+test "rules in which nobody could be Professional stop every command" with scenarios {
+  with_example(() => {
+    add_top_division(
+      each(
+        `{ "name": "Master", "wins": 8, "paid_work": true }`,
+        `{ "name": "Master", "paid_work": true }`,
+      )
+    )
+    for command in commands {
+      expect run_command("fair {command}") == refused(
+        1,
+        "rules.json: nobody could be in Professional, since it's for paid work alone,"
+          + " and Master is above it and takes paid work too",
+      )
+    }
+  })
+}
+
+test "a division for paid work alone may be below one for wins, or above one for either"
+    with scenarios {
+  with_example(() => {
+    add_top_division(`{ "name": "Master", "wins": 8 }`)
+    expect standings_rows().has("Dot Meyer stitching Professional (paid work) 1 0 7 wins")
+
+    write_file(
+      "fair/rules.json",
+      example_rules.replace(`"wins": 4`, `"wins": 4, "paid_work": true`),
+    )
+    expect standings_rows().has("Dot Meyer stitching Professional (paid work) 1 0 -")
+  })
 }
