@@ -148,6 +148,15 @@ spec fn are_valid(divisions: Divisions) -> Bool {
   }
 }
 
+// No division has to stay empty. A quilter who has just what it asks for is in it, and no higher.
+pub proof fn every_division_can_be_reached(rules: Rules, level: Level) {
+  require rules.is_valid(), level < rules.divisions.size
+
+  spec division = rules.divisions[level]
+  spec is_paid = division.paid_work and division.wins is none
+  claim rules.level(Credit { wins: division.wins else 0, is_paid }) == level
+}
+
 // Fails with the first Mistake in the rules, if they have one.
 pub fn Rules.validate(self) fails Mistake {
   claim succeeds == @is_valid()
