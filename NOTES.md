@@ -16,9 +16,6 @@ SPEC.md leaves these open. Each says what the program does today.
 - **May a former name hold a semicolon?** No. `Stars; Stripes` becomes two former names. The quilt
   keeps its record, but isn't found, or warned of, by that whole name. The alternative is another
   separator for that column.
-- **Should rules be refused if paid work can never lead to a division that's for paid work alone?**
-  That happens when a higher one takes paid work too. They're accepted, everyone who was paid goes
-  to the higher one, and the lower one stays empty.
 
 ## Rules that must always hold
 1. A win in a class with too few entrants never moves anybody up.
@@ -31,6 +28,7 @@ SPEC.md leaves these open. Each says what the program does today.
 7. In a list, makers joined by a comma, `&`, `+`, `/` or `and` are never read as one quilter.
 8. The table never shows wins left for a quilt, without a warning, when it shares a name and a maker
    with another.
+9. Under accepted rules, some quilter could reach each division.
 
 ## Other rules
 - Names and ids match whatever their case, their spacing, or the style of a hyphen, an apostrophe or
@@ -54,6 +52,8 @@ SPEC.md leaves these open. Each says what the program does today.
 - The first bad row or unknown rule stops the run, and nothing is reported from the rest. Extra
   columns and empty rows are ignored, but no two columns may have the same heading.
 - A skill is written in lower case, and a class spells its divisions exactly as the rules do.
+- Rules that would leave a division for paid work alone empty are refused with the names of the
+  lowest such division and of the next one above it that takes paid work.
 - A name in a `paid_for_` column has to be among that skill's makers too.
 - A warning that a quilt may be another changes neither its classes nor the exit code. A maker in
   common counts whichever skill they did on each.

@@ -46,7 +46,7 @@ Start from a copy of example/. The files are UTF-8.
 | Rule | Meaning |
 |-|-|
 | `year` | The year of the fair that's being entered |
-| `divisions` | Lowest first. Everyone starts in the first. Each later one is reached by a lifetime total of `wins` in a skill, by `paid_work` in it, or by either. A quilter is in the highest that they reach |
+| `divisions` | Lowest first. Everyone starts in the first. Each later one is reached by a lifetime total of `wins` in a skill, by `paid_work` in it, or by either. A quilter is in the highest that they reach, so none that takes paid work may be above one for paid work alone |
 | `classes` | Each has a `name`, the `skill` that it judges (`piecing` or `stitching`) and the `divisions` that may enter |
 | `winning_places` | 1 if only first place is a win, 2 if second is too, and so on |
 | `min_entrants` | A class with fewer is thin, and a win in it doesn't count toward a promotion |
@@ -93,7 +93,10 @@ These hold of the library's calls, for any rules and any history.
 **What goes on record**
 - A ledger starts empty, with the rules that it's given. It refuses them just if two divisions or
   two classes share a name, a class lists no division or an unknown one, the first division asks for
-  something, or a later one asks neither for more wins than those before it nor for paid work alone.
+  something, a later one asks neither for more wins than those before it nor for paid work alone, or
+  one that takes paid work is above one for paid work alone.
+- Under rules that it accepts, each division can be reached: a quilter who has just what it asks for
+  is in it.
 - `add_quilt` accepts a quilt just if its id is new, it was finished by the rules' year, it has a
   maker, and no id or name is blank. The record then has that id, name and year, and exactly the
   described makers, with their skills and paid work. No other quilt is changed.

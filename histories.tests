@@ -78,8 +78,20 @@ pub fn Contest.entrants(self) -> Int {
   max(@placings.size, @placings.map(placing => Int(placing.place)).max() else 1) + @unplaced
 }
 
-// Mends what a ledger would refuse: a quilt with no maker, and a ribbon that's for no quilt, for
-// work that nobody did, a quilt's second in a class, or from before the quilt was finished.
+// Above a division for paid work alone, the rules only allow ones for wins alone.
+fn Policy.possible(self) -> Policy {
+  var policy = copy self
+  lowest = @steps.find_where(step => step.more_wins is none) else return policy
+  for at in lowest + 1..@steps.size {
+    policy.steps[at] = Step { more_wins: @steps[at].more_wins else 1, paid_work: false }
+  }
+
+  policy
+}
+
+// Mends what a ledger would refuse: a division that nobody could reach, a quilt with no maker, and
+// a ribbon that's for no quilt, for work that nobody did, a quilt's second in a class, or from
+// before the quilt was finished.
 pub fn History.possible(self) -> History {
   pieces = @pieces.filter(piece => piece.work.any(work => work != :nothing))
   contests = @contests.map(drawn => {
@@ -96,7 +108,7 @@ pub fn History.possible(self) -> History {
     contest
   })
 
-  History { policy: @policy, pieces, contests }
+  History { policy: @policy.possible(), pieces, contests }
 }
 
 pub fn History.rules_json(self) -> Text {

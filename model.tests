@@ -3,7 +3,7 @@
 import ./advice
 import ./entries { Entry }
 import ./forecasts { forecast }
-import ./histories { Contest, Few, History, Placing, Small, fair_year }
+import ./histories { Contest, Few, History, Placing, Policy, Small, fair_year }
 import ./ledger { Ledger }
 import ./lookup
 import ./names { key_of }
@@ -38,10 +38,14 @@ fn was_paid(history: History, person: Int, skill: Skill) -> Bool {
 
 fn model_level(history: History, person: Int, skill: Skill, more_wins: Int = 0) -> Int {
   wins = wins_of(history, person, skill).count(win => not win.is_thin) + more_wins
+  level_with(history.policy, wins, was_paid(history, person, skill))
+}
+
+fn level_with(policy: Policy, wins: Int, is_paid: Bool) -> Int {
   var level = 0
-  for at, step in history.policy.steps {
-    if step.takes_paid_work() and was_paid(history, person, skill) { level = at + 1 }
-    if history.policy.wins_needed(at + 1) is some(needed) and wins >= needed { level = at + 1 }
+  for at, step in policy.steps {
+    if step.takes_paid_work() and is_paid { level = at + 1 }
+    if policy.wins_needed(at + 1) is some(needed) and wins >= needed { level = at + 1 }
   }
 
   level
@@ -73,6 +77,22 @@ fn role(person: Int, skill: Skill) -> Role { Role { quilter: key_of("P{person}")
 
 fn load(history: History) -> Ledger {
   quilters.load(history.rules_json(), history.quilts_csv(), history.ribbons_csv())
+}
+
+test "rules are refused just if some division would stay empty" (policy: Policy) {
+  history = History { policy, pieces: [], contests: [] }
+  var reached = Set<Int>()
+
+  // No generated division asks for more than nine wins.
+  for wins in 0..=9 {
+    for is_paid in [false, true] { _ = reached.add(level_with(policy, wins, is_paid)) }
+  }
+
+  if reached.size > policy.steps.size {
+    _ = load(history)
+  } else {
+    expect load(history) fails quilters.BadRecord { source: :rules, .. }
+  }
 }
 
 test "divisions and open classes match the model" (drawn: History) {

@@ -107,6 +107,7 @@ pub type Mistake =
   | repeated_division(Text)
   | first_division_has_condition(Text)
   | unreachable_division(Text)
+  | bypassed_division(division: Text, higher: Text)
   | repeated_class(Text)
   | class_without_division(Text)
   | unknown_division(class: Text, division: Text)
@@ -119,6 +120,9 @@ pub Mistake is Shown {
         "everyone starts in {name}, so it can't ask for wins or paid work"
       :unreachable_division(name) =>
         "{name} has to ask for more wins than the divisions before it, or for paid work alone"
+      :bypassed_division(division, higher) =>
+        "nobody could be in {division}, since it's for paid work alone,"
+          + " and {higher} is above it and takes paid work too"
       :repeated_class(name) => "two classes are called {name}"
       :class_without_division(name) => "the class {name} is open to no division"
       :unknown_division(class, division) =>
@@ -128,7 +132,7 @@ pub Mistake is Shown {
 }
 
 pub spec fn Rules.is_valid(self) -> Bool {
-  are_valid(@divisions) and every at, class in @classes {
+  are_valid(@divisions) and none_is_bypassed(@divisions) and every at, class in @classes {
     (every earlier in @classes[..at] { earlier.name != class.name })
       and class.divisions.size > 0
       and every name in class.divisions {
@@ -148,6 +152,15 @@ spec fn are_valid(divisions: Divisions) -> Bool {
   }
 }
 
+// None that takes paid work is above one for paid work alone.
+spec fn none_is_bypassed(divisions: Divisions) -> Bool {
+  every at, division in divisions {
+    if division.paid_work {
+      every lower in divisions[..at] { not lower.paid_work or lower.wins is not none }
+    }
+  }
+}
+
 // No division has to stay empty. A quilter who has just what it asks for is in it, and no higher.
 pub proof fn every_division_can_be_reached(rules: Rules, level: Level) {
   require rules.is_valid(), level < rules.divisions.size
@@ -162,6 +175,7 @@ pub fn Rules.validate(self) fails Mistake {
   claim succeeds == @is_valid()
 
   validate_divisions(@divisions)
+  validate_paid_work(@divisions)
   var names = Set<Text>()
   for class in @classes {
     if not names.add(class.name) { fail Mistake.repeated_class(class.name) }
@@ -199,5 +213,20 @@ fn validate_divisions(divisions: Divisions) {
     is_reachable = if division.wins is some(wins) { wins > most_wins } else { division.paid_work }
     if not is_reachable { fail Mistake.unreachable_division(division.name) }
     most_wins = division.wins else most_wins
+  }
+}
+
+// Everyone who was paid goes to the highest division that takes paid work.
+fn validate_paid_work(divisions: Divisions) {
+  claim succeeds == none_is_bypassed(divisions)
+
+  var paid_alone: Text? = none
+  for at, division in divisions {
+    invariant (paid_alone is none)
+      == every lower in divisions[..at] { not lower.paid_work or lower.wins is not none }
+
+    if not division.paid_work { continue }
+    if paid_alone is some(lower) { fail Mistake.bypassed_division(lower, division.name) }
+    if division.wins is none { paid_alone = division.name }
   }
 }

@@ -47,6 +47,19 @@ test "mistakes in the divisions are refused" {
     == :unreachable_division("Advanced")
 }
 
+test "the lowest division that paid work would bypass is named, with the next that takes it" {
+  above: List<Division> = [
+    Division { name: "Master", wins: 8 },
+    Division { name: "Teacher", wins: each(9, none), paid_work: true },
+    Division { name: "Judge", paid_work: true },
+    Division { name: "Legend", wins: 20, paid_work: true },
+  ]
+  expect mistake_after(rules => {
+    rules.divisions[1].paid_work = true
+    rules.divisions.extend(above)
+  }) == :bypassed_division("Professional", "Teacher")
+}
+
 test "mistakes in the classes are refused" {
   expect mistake_after(rules => rules.classes[1].name = "Beginner piecing")
     == :repeated_class("Beginner piecing")
