@@ -80,6 +80,12 @@ pub fn lookalikes(ledger: Ledger, quilt: Quilt) -> List<Quilt> {
     }
   }
 
+  // A quilt that shares no name with it is listed only if it has the same makers and year.
+  claim every found in result {
+    names_of(found).has_any(names_of(quilt))
+      or (found.finished == quilt.finished and quilters(found) == quilters(quilt))
+  }
+
   names = names_of(quilt)
   makers = quilters(quilt)
   ledger.quilts.filter_map((_, other) => {
@@ -121,6 +127,9 @@ fn grouped(positions: [Int], keys_of: fn(Int) -> Set<NameKey>) -> Map<NameKey, L
 
 fn quilters(quilt: Quilt) -> Set<NameKey> {
   claim every role, _ in quilt.makers { result.has(role.quilter) }
+  claim every quilter in result {
+    any role, _ in quilt.makers { role.quilter == quilter }
+  }
 
   Set.of(quilt.makers.map((role, _) => role.quilter))
 }

@@ -243,7 +243,7 @@ fn model_advice(history: History, id: Int, skill: Skill) -> List<Text> {
     + model_changes(history, id, skill, entrants: 1)
 }
 
-// lookup.tests has the warning about lookalikes.
+// warnings.tests has the warning about lookalikes.
 test "the advice on a quilt matches the model, under its first name" (drawn: History) {
   history = drawn.possible()
   ledger = load(history)

@@ -1,5 +1,7 @@
 // Compares the warnings that one quilt may be another with a slow model, on quilts that are drawn
 // from so few names, makers and years that they often share them.
+import ./advice
+import ./entries { Entry }
 import ./histories { Few }
 import ./ledger { Ledger }
 import ./quilts { Description, Maker }
@@ -66,6 +68,25 @@ test "the table warns of just the quilts with wins left that share a name and a 
   if not expected.is_empty() { expected.insert(0, "") }
   expect reports.eligibilities(ledger_of(rows)).lines()[1 + rows.size..].map(line => copy line)
     == expected
+}
+
+test "the advice warns of just those quilts, and of any with the same makers and year" (
+  rows: [Row],
+) {
+  ledger = ledger_of(rows)
+  for at, row in rows {
+    var expected = List<Text>()
+    for other, theirs in rows {
+      is_twin = theirs.age == row.age and theirs.people() == row.people()
+      if other != at and (is_twin or share_name_and_maker(rows, at, other)) {
+        expected.push("Check that it isn't {model_summary(rows, other)}")
+      }
+    }
+
+    printed = advice.explain(Entry(ledger, "Q{at}"))
+    expect printed.lines().filter(line => line.starts_with("Check")).map(line => copy line)
+      == expected
+  }
 }
 
 test "a name or an id can't forge a warning or drive the terminal" {

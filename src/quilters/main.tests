@@ -403,3 +403,12 @@ test "a division for paid work alone may be below one for wins, or above one for
     expect standings_rows().has("Dot Meyer stitching Professional (paid work) 1 0 -")
   })
 }
+
+test "new-entry warns of a quilt with the same makers in its own year alone" with scenarios {
+  with_example(() => {
+    command = "new-entry Rose --pieced-by 'Cy Ortiz' --stitched-by 'Dot Meyer' --finished"
+    expect warnings_of("{command} {each(2024, 2026)}").is_empty()
+    expect warnings_of("{command} 2025")
+      == ["Check that it isn't Q3, Log Cabin: 2 wins left, through 2030."]
+  })
+}
