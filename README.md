@@ -122,7 +122,10 @@ These hold of the library's calls, for any rules and any history.
 - `find_id` finds a quilt by its id. It also finds it by each name that it has had, unless that name
   is some quilt's id. If several quilts have had the name, it refuses and lists them all.
 - `lookalikes` lists every other quilt that has a maker in common with this one and has ever had one
-  of its names, past or present.
+  of its names, past or present. It lists one that shares no name or id with it only if their makers
+  and year are the same.
+- The warnings for the table of quilts have a line for every quilt with wins left that shares a maker
+  and a name or id with another.
 - For any ribbon that could be recorded, a forecast's promotions and eligibility are just what
   recording it would bring about, and each promotion has the name of the maker who would move up.
   Among wins in a skill, all that matters is whether the class is thin.
@@ -135,15 +138,17 @@ time.
 
 ## What's only tested
 Reading the files and the command line, and so turning rows and options into those calls. Also
-matching names, the reason for a refusal, which other quilts `lookalikes` lists, the "Thin wins"
+matching names, the reason for a refusal, refusing joined makers, the rest of what `lookalikes`
+lists, which quilt a warning below the table names and that no other quilt gets one, the "Thin wins"
 column, the exit codes and all that's printed. Names are tried with every space, dash and unseen
 character that Unicode has.
 
 Generated histories are compared with a slow model, from the files' text to the printed tables and
 advice. They have up to three quilters and four divisions, with shared and paid work, ties, thin
-classes, classes for several divisions, and renamed, new and old quilts. A script runs each command
-on 100,000 quilts and 300,000 ribbons, which takes about half a second and 200 MB. Another adds the
-library to a new project and calls it.
+classes, classes for several divisions, and renamed, new and old quilts. The warnings have a model of
+their own, and generated lists of makers go through every column and option. A script runs each
+command on 100,000 quilts and 300,000 ribbons, which takes under a second and about 250 MB. Another
+adds the library to a new project and calls it.
 
 Nothing can tell that two spellings are one quilter, or that two ids are one quilt. NOTES.md has the
 choices that the judges should confirm.

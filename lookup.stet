@@ -2,6 +2,7 @@
 pub module
 
 import ./ledger { Ledger }
+import ./matches { first_matches }
 import ./names { NameKey, key_of }
 import ./quilts { Quilt }
 
@@ -96,33 +97,33 @@ pub fn lookalikes(ledger: Ledger, quilt: Quilt) -> List<Quilt> {
 }
 
 // Returns, for each quilt in the ledger's order, the position of the first other quilt that shares
-// both a name and a maker with it. The quilts are grouped by name and then by maker, since
-// `lookalikes` would go through the whole ledger for each one.
+// both a name and a maker with it. Calling `lookalikes` for each would take far too long.
 pub fn first_namesakes(ledger: Ledger) -> List<Int?> {
-  quilts = ledger.quilts
-  var firsts = List<Int?>.filled(quilts.size, none)
-  everyone = List.filled_by(quilts.size, at => at)
-  for _, named in grouped(everyone, at => names_of(quilts.value_at(at))) {
-    if named.size == 1 { continue }
-    for _, namesakes in grouped(named, at => quilters(quilts.value_at(at))) {
-      for at in namesakes {
-        first = namesakes.first_where(other => other != at) else continue
-        firsts[at] = min(first, firsts[at] else first)
+  claim result.size == ledger.quilts.size
+
+  // No quilt that shares a name and a maker with another is missed.
+  claim every a in 0..result.size {
+    every b in 0..result.size {
+      if a != b and are_namesakes(ledger.quilts.value_at(a), ledger.quilts.value_at(b)) {
+        result[a] is not none
       }
     }
   }
 
-  firsts
-}
-
-// Lists each position under each of its keys, in the order given.
-fn grouped(positions: [Int], keys_of: fn(Int) -> Set<NameKey>) -> Map<NameKey, List<Int>> {
-  var groups = Map<NameKey, List<Int>>()
-  for at in positions {
-    for key in keys_of(at) { groups.get_or_insert(key, []).push(at) }
+  quilts = ledger.quilts
+  names = List.filled_by(quilts.size, at => names_of(quilts.value_at(at)))
+  makers = List.filled_by(quilts.size, at => quilters(quilts.value_at(at)))
+  prove every at in 0..quilts.size {
+    every name: NameKey {
+      names[at].has(name) == is_known_as(quilts.value_at(at), name)
+    }
   }
 
-  groups
+  prove every at in 0..quilts.size {
+    every role, _ in quilts.value_at(at).makers { makers[at].has(role.quilter) }
+  }
+
+  first_matches(names, makers)
 }
 
 fn quilters(quilt: Quilt) -> Set<NameKey> {
@@ -136,9 +137,7 @@ fn quilters(quilt: Quilt) -> Set<NameKey> {
 
 // A quilt is known by its id too.
 fn names_of(quilt: Quilt) -> Set<NameKey> {
-  claim every name: NameKey {
-    result.has(name) == (quilt.was_ever_called(name) or name == key_of(quilt.id))
-  }
+  claim every name: NameKey { result.has(name) == is_known_as(quilt, name) }
 
   var names = Set.of(quilt.former_names.map(former => key_of(former)))
   _ = names.add(key_of(quilt.name))
@@ -156,6 +155,14 @@ fn has_had_any(quilt: Quilt, names: Set<NameKey>) -> Bool {
   claim every name in names { result or not quilt.was_ever_called(name) }
 
   names_of(quilt).has_any(names)
+}
+
+spec fn is_known_as(quilt: Quilt, name: NameKey) -> Bool {
+  quilt.was_ever_called(name) or name == key_of(quilt.id)
+}
+
+pub spec fn are_namesakes(a: Quilt, b: Quilt) -> Bool {
+  share_a_maker(a, b) and any name: NameKey { is_known_as(a, name) and is_known_as(b, name) }
 }
 
 spec fn share_a_maker(a: Quilt, b: Quilt) -> Bool {

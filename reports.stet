@@ -4,7 +4,7 @@ pub module
 import printf
 import unicode
 import ./ledger { Ledger }
-import ./lookup { first_namesakes }
+import ./lookup { are_namesakes, first_namesakes }
 import ./names { NameKey }
 import ./quilts { Quilt, Role }
 import ./rules { Rules, Skill }
@@ -64,6 +64,21 @@ pub fn eligibilities(ledger: Ledger) -> Text {
 
 // A quilt with wins left may be another that has come back under a new id.
 fn warnings(ledger: Ledger) -> List<Text> {
+  // No quilt has wins left without a warning, if it shares a name and a maker with another.
+  spec quilts = ledger.quilts
+  claim every a in 0..quilts.size {
+    every b in 0..quilts.size {
+      quilt = quilts.value_at(a)
+      if a != b
+          and are_namesakes(quilt, quilts.value_at(b))
+          and quilt.eligibility(ledger.rules) is :eligible(_, _) {
+        any named in 0..quilts.size {
+          result.has(warning(quilt.id, quilts.value_at(named), ledger.rules))
+        }
+      }
+    }
+  }
+
   var lines = List<Text>()
   for at, first in first_namesakes(ledger) {
     other = ledger.quilts.value_at(first else continue)
