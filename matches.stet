@@ -35,9 +35,7 @@ fn find_by_maker(edit firsts: List<Int?>, named: [Int], makers: [Set<NameKey>]) 
   claim are_found(firsts, named, named, makers)
 
   by_maker = grouped(named, makers)
-  for n, at in named {
-    invariant keeps_finds(old firsts, firsts) and are_found(firsts, named[..n], named, makers)
-
+  for at in named {
     first = first_other(by_maker, makers[at], at) else continue
     firsts[at] = min(first, firsts[at] else first)
   }
