@@ -1,21 +1,7 @@
 # Notes
 
 ## Open questions for the judges
-SPEC.md leaves these open. Each says what the program does today.
-
-- **Does a win in a thin class count toward retiring the quilt?** The spec only rules out a
-  promotion. The judges have to say, with `thin_wins_retire`.
-- **Do wins add up over a lifetime?** Yes. They never lapse, the count doesn't restart after a
-  promotion, and a win counts whichever division's class it came from. So a beginner who wins as
-  part of an advanced team is credited with a whole win.
-- **Whom does paid work move up?** The maker who was paid, in that skill alone, and for good. The
-  person who paid stays where they were.
-- **When does a promotion take effect?** At once. A ribbon from earlier in the fair's year counts.
-- **Can a class judge both skills?** No. A Best of Show ribbon has to be recorded under one skill,
-  or left out.
-- **May a former name hold a semicolon?** No. `Stars; Stripes` becomes two former names. The quilt
-  keeps its record, but isn't found, or warned of, by that whole name. The alternative is another
-  separator for that column.
+None.
 
 ## Rules that must always hold
 1. A win in a class with too few entrants never moves anybody up.
@@ -31,6 +17,13 @@ SPEC.md leaves these open. Each says what the program does today.
 9. Under accepted rules, some quilter could reach each division.
 
 ## Other rules
+- Wins never lapse, the count doesn't restart after a promotion, and a win counts whichever
+  division's class it came from. So a beginner who wins as part of an advanced team is credited with
+  a whole win.
+- A promotion takes effect at once. A ribbon from earlier in the fair's year counts.
+- Paid work moves only the maker who was paid, in that skill alone, and for good.
+- A class judges one skill. A Best of Show ribbon has to be recorded under one, or left out.
+- A name that isn't on record is a new beginner.
 - Names and ids match whatever their case, their spacing, or the style of a hyphen, an apostrophe or
   a quotation mark. Characters that can't be seen are ignored, but `De Vries` isn't `DeVries`.
   Accents count, and so does the dot of a Turkish İ. Two quilters with the same name need different

@@ -28,10 +28,10 @@ The third begins:
         Nobody moves up.
         The quilt has 1 win left.
 
-A retired quilt may come back under a new id. So `entry` and `new-entry` warn of each other quilt that
-has the same makers and year, or that shares both a maker and a name, where former names and ids
-count. Below its table, `quilts` warns of each quilt with wins left that shares a maker and a name
-with another, and names the first such other:
+A retired quilt may come back under a new id. So `entry` and `new-entry` warn of each other quilt
+that has the same makers and year, or that shares both a maker and a name, where former names and
+ids count. Below its table, `quilts` warns of each quilt with wins left that shares a maker and a
+name with another, and names the first such other:
 
     Check that Q5 isn't Q1, Prairie Dawn (formerly Harvest Star): retired for its wins.
 
@@ -124,8 +124,8 @@ These hold of the library's calls, for any rules and any history.
 - `lookalikes` lists every other quilt that has a maker in common with this one and has ever had one
   of its names, past or present. It lists one that shares no name or id with it only if their makers
   and year are the same.
-- The warnings for the table of quilts have a line for every quilt with wins left that shares a maker
-  and a name or id with another.
+- The warnings for the table of quilts have a line for every quilt with wins left that shares a
+  maker and a name or id with another.
 - For any ribbon that could be recorded, a forecast's promotions and eligibility are just what
   recording it would bring about, and each promotion has the name of the maker who would move up.
   Among wins in a skill, all that matters is whether the class is thin.
@@ -145,10 +145,16 @@ character that Unicode has.
 
 Generated histories are compared with a slow model, from the files' text to the printed tables and
 advice. They have up to three quilters and four divisions, with shared and paid work, ties, thin
-classes, classes for several divisions, and renamed, new and old quilts. The warnings have a model of
-their own, and generated lists of makers go through every column and option. A script runs each
+classes, classes for several divisions, and renamed, new and old quilts. The warnings have a model
+of their own, and generated lists of makers go through every column and option. A script runs each
 command on 100,000 quilts and 300,000 ribbons, which takes under a second and about 250 MB. Another
 adds the library to a new project and calls it.
 
-Nothing can tell that two spellings are one quilter, or that two ids are one quilt. NOTES.md has the
-choices that the judges should confirm.
+## Limits
+- Nothing can tell that two spellings are one quilter. A name that isn't on record is a new
+  beginner.
+- A semicolon always separates former names. `Stars; Stripes` becomes two, so the quilt keeps its
+  record, but isn't found, or warned of, by that whole name.
+- A quilt that returns with a new id, a new name and new makers can't be recognized.
+
+NOTES.md has the rest of the rules.
