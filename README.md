@@ -95,8 +95,8 @@ These hold of the library's calls, for any rules and any history.
   two classes share a name, a class lists no division or an unknown one, the first division asks for
   something, a later one asks neither for more wins than those before it nor for paid work alone, or
   one that takes paid work is above one for paid work alone.
-- Under rules that it accepts, each division can be reached: a quilter who has just what it asks for
-  is in it.
+- Under rules that it accepts, each division can be reached: it holds an unpaid quilter with just its
+  number of wins or, if it's for paid work alone, a paid one with no wins.
 - `add_quilt` accepts a quilt just if its id is new, it was finished by the rules' year, it has a
   maker, and no id or name is blank. The record then has that id, name and year, and exactly the
   described makers, with their skills and paid work. No other quilt is changed.
