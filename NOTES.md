@@ -15,6 +15,11 @@ None.
 8. The table never shows wins left for a quilt, without a warning, when it shares a name and a maker
    with another.
 9. Under accepted rules, some quilter could reach each division.
+10. Each row of a lineup is either placed once or turned away with a reason, and a quilt is placed
+    only in a class that `entry` shows as open to it.
+11. A class's size in a lineup counts each quilt placed in it once, and nothing else.
+12. What a lineup says a win would change is what recording that win, at that class's size, does
+    change.
 
 ## Other rules
 - Wins never lapse, the count doesn't restart after a promotion, and a win counts whichever
@@ -52,3 +57,14 @@ None.
   common counts whichever skill they did on each.
 - `entry` tries what it's given as an id before it tries it as a name. It refuses a name that
   several quilts have had.
+- In entries.csv, a quilt is found as `entry` finds it. A class is the one with that exact spelling,
+  or else the only one that matches as names do. If several match and none exactly, the row is told
+  that no class is called that.
+- A quilt may enter once in each skill. A row that was turned away doesn't use that up.
+- A row whose class isn't open to its quilt is moved, up or down, if just one in that skill is.
+- A row of entries.csv that can't be placed doesn't stop the rest or change the exit code, but a
+  malformed one stops the run, as in the other files. A row that spans lines has its first's number.
+- The lineup spells ids and classes as they're on record, unless it couldn't find them.
+- The lineup asks whether a maker is new only on a quilt with no ribbon, of any place or skill.
+  Every other quilt on record counts as listing a name, even if it's retired or wasn't entered.
+- Each forecast in a lineup is for that win alone, and warnings change no placing.
