@@ -1,5 +1,5 @@
-// Reads the judges' three files into a ledger. One bad row stops the reading, since standings that
-// left it out could put someone in the wrong division.
+// Reads the judges' three files into a ledger, and a fair's list of entries. One bad row stops the
+// reading, since standings that left it out could put someone in the wrong division.
 pub module
 
 import csv
@@ -7,6 +7,7 @@ import json
 import ./contests { Award }
 import ./ledger { Ledger }
 import ./names { is_blank, key_of, maker_names_in, names_in }
+import ./placements { Request }
 import ./quilts { Description, Maker }
 import ./rules { Positive, Ribbon, Rules, Skill, Year }
 
@@ -14,6 +15,7 @@ pub table Source | file_name: Str {
   rules          | "rules.json"
   quilts         | "quilts.csv"
   ribbons        | "ribbons.csv"
+  entries        | "entries.csv"
 }
 
 pub data BadRecord { source: Source, message: Text }
@@ -48,6 +50,10 @@ data RibbonRow {
 
 RibbonRow is csv.Csv
 
+data EntryRow { quilt: Text, class: Text }
+
+EntryRow is csv.Csv
+
 data PaidStranger { name: Text, skill: Skill }
 
 PaidStranger is Shown {
@@ -67,18 +73,31 @@ pub fn load(rules_json: Str, quilts_csv: Str, ribbons_csv: Str) -> Ledger fails 
     fail BadRecord { source: :rules, message: "{e}" }
   }
 
-  for_each_row<QuiltRow>(quilts_csv, row => add_quilt(edit ledger, row)) catch e {
+  for_each_row<QuiltRow>(quilts_csv, (row, _) => add_quilt(edit ledger, row)) catch e {
     fail BadRecord { source: :quilts, message: "{e}" }
   }
 
-  for_each_row<RibbonRow>(ribbons_csv, row => ledger.add_award(row.award())) catch e {
+  for_each_row<RibbonRow>(ribbons_csv, (row, _) => ledger.add_award(row.award())) catch e {
     fail BadRecord { source: :ribbons, message: "{e}" }
   }
 
   ledger
 }
 
-fn for_each_row<Row: csv.Csv + Owned, E: Shown>(text: Str, handle: fn(Row) fails E) {
+// A row is read whether or not its quilt and class are on record.
+pub fn load_entries(entries_csv: Str) -> List<Request> fails BadRecord {
+  var requests = List<Request>()
+  for_each_row<EntryRow>(entries_csv, (row, line) => {
+    requests.push(Request { line, quilt: row.quilt, class: row.class })
+  }) catch e {
+    fail BadRecord { source: :entries, message: "{e}" }
+  }
+
+  requests
+}
+
+// `handle` is given each row, and the number of the line that it starts on.
+fn for_each_row<Row: csv.Csv + Owned, E: Shown>(text: Str, handle: fn(Row, Int) fails E) {
   cleared = with_empty_rows_cleared(text)
   var reader = csv.named_reader(cleared, ',')
   reader.rename_columns(name => name.trim().lower_ascii())
@@ -93,7 +112,7 @@ fn for_each_row<Row: csv.Csv + Owned, E: Shown>(text: Str, handle: fn(Row) fails
   while reader.next() {
     if reader.row.all(cell => is_blank(cell)) { continue }
     row = reader.decode<Row>(csv.RecordOptions { trim_cells: true })
-    handle(row) catch e { fail BadRow { line: reader.line, message: "{e}" } }
+    handle(row, reader.line) catch e { fail BadRow { line: reader.line, message: "{e}" } }
   }
 }
 

@@ -1,14 +1,18 @@
 import unicode
 import ./quilts { Quilt }
 import ./rules { Credit }
-import ./samples { example_quilts, example_ribbons, example_rules, piecing, stitching }
+import ./samples {
+  example_entries, example_quilts, example_ribbons, example_rules, piecing, stitching,
+}
 
 fn problem(
   rules: Str = example_rules,
   quilts: Str = example_quilts,
   ribbons: Str = example_ribbons,
+  entries: Str = example_entries,
 ) -> Text? {
   _ = load(rules, quilts, ribbons) catch e { return "{e}" }
+  _ = load_entries(entries) catch e { return "{e}" }
   none
 }
 
@@ -91,12 +95,12 @@ test "a file without its header isn't an empty history" {
 }
 
 test "a damaged file loads or is refused, and never panics" (source: Source, at: u16, byte: u8?) {
-  var files: List<Text> = [example_rules, example_quilts, example_ribbons]
+  var files: List<Text> = [example_rules, example_quilts, example_ribbons, example_entries]
   var damaged = copy files[Int(source)].bytes
   index = Int(at) % damaged.size
   if byte is some(new) { damaged[index] = new } else { damaged.truncate(index) }
   files[Int(source)] = damaged.utf8_lossy()
-  _ = problem(files[0], files[1], files[2])
+  _ = problem(files[0], files[1], files[2], files[3])
 }
 
 test "a cell that looks empty is empty" {
@@ -191,4 +195,23 @@ test "whatever isn't a maker's name may hold a join" {
   )
   expect ledger.quilt(text).name == text and ledger.quilt(text).former_names == [text]
   expect ledger.credit(piecing("Eve")) == Credit { wins: 1 }
+}
+
+test "entries are read like the other records, and each keeps the number of its first line" {
+  entries = "\u{feff}\r\nNotes, Class ,QUILT\r\n,101, Q3 \r\n,,\r\n"
+    + "\"late,\r\n\r\npaid\",,Q4\r\nlost form,,\r\n,102,\"Rose, Red\""
+  expect load_entries(entries) == [
+    Request { line: 3, quilt: "Q3", class: "101" },
+    Request { line: 5, quilt: "Q4", class: "" },
+    Request { line: 8, quilt: "", class: "" },
+    Request { line: 9, quilt: "Rose, Red", class: "102" },
+  ]
+}
+
+test "a malformed list of entries is refused" {
+  expect problem(entries: "") == "entries.csv: line 1: no column is called quilt"
+  expect problem(entries: "quilt,division\n") == "entries.csv: line 1: no column is called class"
+  expect problem(entries: "quilt,class\nQ3,101\n{each("Q4", "Rose, Red,101")}\n")
+    == "entries.csv: a row has a different number of cells than the header, on line 3"
+  expect load_entries("quilt,class\n").is_empty()
 }

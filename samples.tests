@@ -62,3 +62,4 @@ pub fn sample_ledger() -> Ledger {
 pub const example_rules: Str = embed "example/rules.json"
 pub const example_quilts: Str = embed "example/quilts.csv"
 pub const example_ribbons: Str = embed "example/ribbons.csv"
+pub const example_entries: Str = embed "example/entries.csv"
