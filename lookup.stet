@@ -136,7 +136,7 @@ fn quilters(quilt: Quilt) -> Set<NameKey> {
 }
 
 // A quilt is known by its id too.
-fn names_of(quilt: Quilt) -> Set<NameKey> {
+internal fn names_of(quilt: Quilt) -> Set<NameKey> {
   claim every name: NameKey { result.has(name) == is_known_as(quilt, name) }
 
   var names = Set.of(quilt.former_names.map(former => key_of(former)))

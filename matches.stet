@@ -76,7 +76,7 @@ spec fn are_found(firsts: [Int?], done: [Int], named: [Int], makers: [Set<NameKe
 }
 
 // Lists each position under each of its keys, in the order given.
-fn grouped(positions: [Int], keys: [Set<NameKey>]) -> Map<NameKey, List<Int>> {
+pub fn grouped(positions: [Int], keys: [Set<NameKey>]) -> Map<NameKey, List<Int>> {
   claim every key: NameKey {
     (result.get(key) else []) == positions.filter(at => 0 <= at < keys.size and keys[at].has(key))
   }

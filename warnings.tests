@@ -10,16 +10,16 @@ import ./rules { Rules, Skill }
 import ./samples { made_by, piecer, sample_rules }
 
 // The quilt in row n has the id Qn, and the name n is qn, so a name may be a quilt's id.
-type Name = Int where 0 <= it <= 7
+pub type Name = Int where 0 <= it <= 7
 
 // A quilt that's 3 years old has retired.
-data Row {
+pub data Row {
   age: Few,
   names: List<Name>,  // oldest first
   makers: List<(Few, Skill)>,
 } where 1 <= names.size <= 3, 1 <= makers.size <= 3
 
-fn ledger_of(rows: [Row]) -> Ledger {
+pub fn ledger_of(rows: [Row]) -> Ledger {
   var ledger = Ledger(Rules { ..sample_rules(), max_age: 2 })
   for at, row in rows {
     makers = row.makers.map(((person, skill)) => Maker { name: "P{person}", skill })
