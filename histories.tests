@@ -160,3 +160,33 @@ pub fn History.ribbons_csv(self) -> Text {
 
   text
 }
+
+// One row of entries.csv. Its two numbers choose a quilt and a class, and how each is typed. Most
+// are typed exactly, so that classes fill.
+pub data Form { piece: u8, class: u8 }
+
+// Every quilt is called Star, and only a renamed one was ever called Rose.
+pub fn History.quilt_cell(self, form: Form) -> Text {
+  id = Int(form.piece) % max(@pieces.size, 1)
+  match form.piece % 11 {
+    5 | 6 => "rose {id}"
+    7 => "STAR"
+    8 => ""
+    else => "{id}"
+  }
+}
+
+pub fn History.class_cell(self, form: Form) -> Text {
+  classes = @policy.classes()
+  name = classes[Int(form.class) % classes.size].name
+  match form.class % 13 {
+    5 | 6 => name.upper_ascii()
+    7 => "Best of Show"
+    8 => ""
+    else => name
+  }
+}
+
+pub fn History.entries_csv(self, forms: [Form]) -> Text {
+  "quilt,class\n" + forms.map(form => "{@quilt_cell(form)},{@class_cell(form)}\n").join("")
+}

@@ -1,0 +1,83 @@
+// Checks the rules that must always hold of a lineup, on generated histories and lists of entries.
+import ./contests { Award }
+import ./histories { Form, History, fair_year }
+import ./names { key_of }
+import ./quilters
+import ./quilts { Role }
+import ./rules { Skill }
+import ./samples { made_by, piecer, sample_ledger }
+
+fn lined_up(drawn: History, forms: [Form]) -> (Ledger, List<Request>, Lineup) {
+  history = drawn.possible()
+  ledger = quilters.load(history.rules_json(), history.quilts_csv(), history.ribbons_csv())
+  requests = quilters.load_entries(history.entries_csv(forms))
+  lineup = line_up(ledger, requests)
+  (ledger, requests, lineup)
+}
+
+test "each row is decided, and each placed quilt is counted once, in a class that's open to it" (
+  drawn: History,
+  forms: [Form],
+) {
+  (ledger, requests, lineup) = lined_up(drawn, forms)
+  expect lineup.decisions.map(decision => decision.line) == requests.map(request => request.line)
+  expect lineup.rosters.map(roster => copy roster.class) == ledger.rules.classes
+
+  var counted = Map<(Text, Skill), Class>()
+  for roster in lineup.rosters {
+    for entrant in roster.entrants {
+      expect Entry(ledger, entrant.id).open_classes(roster.class.skill).has(roster.class)
+      expect counted.put((entrant.id, roster.class.skill), roster.class) is none
+    }
+  }
+
+  for decision in lineup.decisions {
+    :placed(placement) = decision.outcome else continue
+    expect counted.swap_remove((placement.id, placement.asked.skill)) == placement.class
+  }
+
+  expect counted.is_empty()
+}
+
+test "recording any entrant's win, at its class's size, changes just what the lineup said" (
+  drawn: History,
+  forms: [Form],
+) {
+  (ledger, _, lineup) = lined_up(drawn, forms)
+  for roster in lineup.rosters {
+    for entrant in roster.entrants {
+      ribbon = Ribbon { skill: roster.class.skill, place: 1, entrants: roster.entrants.size }
+      var after = copy ledger
+      after.add_award(Award {
+        quilt: entrant.id,
+        year: fair_year,
+        fair: "State",
+        class: roster.class.name,
+        ribbon,
+      })
+
+      expect Entry(after, entrant.id).eligibility() == entrant.if_it_wins.eligibility
+      for skill in Skill.all {
+        for person in 0..3 {
+          role = Role { quilter: key_of("P{person}"), skill }
+          (from, to) = (ledger.level(role), after.level(role))
+          expect entrant.if_it_wins.promotions.get(role).map(move => (move.from, move.to))
+            == if from == to { none } else { (from, to) }
+        }
+      }
+    }
+  }
+}
+
+test "the last row can make the first one's win count, and each forecast is for that win alone" {
+  var ledger = sample_ledger()
+  for id in ["Q4", "Q5"] { ledger.add_quilt(made_by([piecer("Bea")], id)) }
+  requests = ["Q2", "Q4", "Q5"].map(quilt => Request { line: 2, quilt, class: "Senior piecing" })
+  size = each(0..=3)
+  roster = line_up(ledger, requests[..size]).rosters[0]
+  expect roster.entrants.size == size and roster.is_thin(ledger.rules) == (size is 1 | 2)
+  for entrant in roster.entrants {
+    expect entrant.if_it_wins.promotions.map((_, move) => "{move.name} to {move.to}").join("")
+      == if size == 3 { "Bea to 1" } else { "" }
+  }
+}
