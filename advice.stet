@@ -3,7 +3,7 @@ pub module
 
 import printf
 import ./entries { Entry }
-import ./forecasts { forecast }
+import ./forecasts { Forecast, forecast }
 import ./lookup { lookalikes }
 import ./reports { title, warning }
 import ./rules { Level, Ribbon, Skill }
@@ -30,13 +30,19 @@ pub fn explain(entry: Entry) -> Text {
 }
 
 fn skill_lines(entry: Entry, skill: Skill) -> List<Text> {
-  level = entry.level(skill) else return ["Nobody is listed for its {skill.name}."]
-  leaders = entry.most_advanced(skill).map(maker => maker.name).join(" and ")
-  heading = "In {skill.name} it enters as {division(entry, level)}, the division of {leaders}."
+  standing = enters_as(entry, skill) else return ["Nobody is listed for its {skill.name}."]
+  heading = "In {skill.name} {standing}."
   classes = entry.open_classes(skill)
   if classes.is_empty() { return [heading, "  No class is open to that division."] }
 
   [heading] + classes.map(class => "  Open: {class.name}") + ribbon_lines(entry, skill)
+}
+
+// Says which division the quilt is in and why, or returns none if nobody did that work.
+internal fn enters_as(entry: Entry, skill: Skill) -> Text? {
+  level = try entry.level(skill)
+  leaders = entry.most_advanced(skill).map(maker => maker.name).join(" and ")
+  "it enters as {division(entry, level)}, the division of {leaders}"
 }
 
 // All wins in a skill have the same effect, apart from whether the class is thin.
@@ -53,6 +59,10 @@ fn ribbon_lines(entry: Entry, skill: Skill) -> List<Text> {
 
 fn change_lines(entry: Entry, ribbon: Ribbon) -> List<Text> {
   outcome = forecast(entry, ribbon) catch _ { panic("a skill with an open class has a maker") }
+  change_sentences(entry, outcome).map(change => "    {change}")
+}
+
+internal fn change_sentences(entry: Entry, outcome: Forecast) -> List<Text> {
   var changes = outcome.promotions.map((_, promotion) => {
     (from, to) = (division(entry, promotion.from), division(entry, promotion.to))
     "{promotion.name} moves up from {from} to {to}."
@@ -65,7 +75,7 @@ fn change_lines(entry: Entry, ribbon: Ribbon) -> List<Text> {
     :retired(_) => "The quilt retires."
   })
 
-  changes.map(change => "    {change}")
+  changes
 }
 
 fn division(entry: Entry, level: Level) -> Text { entry.ledger.rules.divisions[level].name }

@@ -6,6 +6,8 @@ import system
 import quilters/advice
 import quilters/entries { Entry }
 import quilters/ledger { Ledger }
+import quilters/lineup_report
+import quilters/lineups { line_up }
 import quilters/lookup
 import quilters/names { is_blank, key_of, maker_names_in }
 import quilters/quilts { Description, Maker }
@@ -14,7 +16,7 @@ import quilters/rules { Skill, Year }
 
 // Works out quilters' divisions and quilts' eligibility from past ribbons.
 data Options {
-  folder: cli.File,  // holds rules.json, quilts.csv and ribbons.csv
+  folder: cli.File,  // holds rules.json, quilts.csv and ribbons.csv, and entries.csv for lineup
   command: Command,
 }
 
@@ -25,6 +27,7 @@ type Command =
   | quilts  // list each quilt's remaining eligibility
   | entry(quilt: Text)  // show a quilt's open classes, and what one more win would change
   | new_entry(name: Title, NewQuilt)  // the same, for a quilt that isn't on record
+  | lineup  // place each row of entries.csv in a class, and list each class's entrants
 
 type Title = Text where not is_blank(it), "can't be blank"
 
@@ -72,7 +75,8 @@ fn read_ledger(folder: Path) -> Ledger {
   )
 }
 
-fn answer(take ledger: Ledger, command: Command) -> Text {
+fn answer(folder: Path, command: Command) -> Text {
+  var ledger = read_ledger(folder)
   match command {
     :standings => reports.standings(ledger)
     :quilts => reports.eligibilities(ledger)
@@ -81,6 +85,10 @@ fn answer(take ledger: Ledger, command: Command) -> Text {
       id = unused_id(ledger, name)
       ledger.add_quilt(quilt.description(id, name))
       advice.explain(Entry(ledger, id))
+    }
+    :lineup => {
+      entries_csv = io.read_text("{folder}/{quilters.Source.entries.file_name}")
+      lineup_report.describe(ledger, line_up(ledger, quilters.load_entries(entries_csv)))
     }
   }
 }
@@ -91,7 +99,7 @@ fn report_error(exit_code: u8, message: Str) -> u8 {
 
 fn main() -> u8 {
   options = cli.read<Options>("quilters") catch e { return cli.report(e) }
-  output = answer(read_ledger(options.folder.path()), options.command) catch e {
+  output = answer(options.folder.path(), options.command) catch e {
     return report_error(if e is io.Error(_) { 2 } else { 1 }, "{e}")
   }
 

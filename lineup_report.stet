@@ -1,0 +1,61 @@
+// Explains a lineup to a judge: each class's entrants, and the rows that didn't go as they asked.
+pub module
+
+import printf
+import ./advice { change_sentences, enters_as }
+import ./entries { Entry }
+import ./ledger { Ledger, Refusal }
+import ./lineups { Entrant, Lineup, Roster }
+import ./placements { Decision }
+import ./reports { title }
+import ./rules { Rules }
+
+// The lineup has to have been made from this ledger, as it is now.
+pub fn describe(ledger: Ledger, lineup: Lineup) -> Text fails Refusal {
+  var lines = List<Text>()
+  for roster in lineup.rosters {
+    lines.push(heading(roster, ledger.rules))
+    for entrant in roster.entrants { lines.append(entrant_lines(ledger, entrant)) }
+  }
+
+  lines.push("")
+  for decision in lineup.decisions {
+    if remark(ledger, decision) is some(text) { lines.push("Line {decision.line}: {text}.") }
+  }
+
+  lines.push(totals(lineup.decisions))
+  lines.map(line => printf.replace_control_chars(line) + "\n").join("")
+}
+
+fn heading(roster: Roster, rules: Rules) -> Text {
+  size = roster.entrants.size
+  noun = if size == 1 { "entrant" } else { "entrants" }
+  "{roster.class.name}: {size} {noun}{if roster.is_thin(rules) { ", thin" } else { "" }}"
+}
+
+fn entrant_lines(ledger: Ledger, entrant: Entrant) -> List<Text> {
+  entry = Entry(ledger, entrant.id)
+  [
+    "  {entrant.id}, {title(entry.quilt)}",
+    "    If it wins: {change_sentences(entry, entrant.if_it_wins).join(" ")}",
+  ]
+}
+
+// Returns none for a row that got the class that it asked for.
+fn remark(ledger: Ledger, decision: Decision) -> Text? {
+  match decision.outcome {
+    :turned_away(reason) => "turned away: {reason}"
+    :placed(placement) => {
+      if not placement.is_moved() { return none }
+      (id, asked, class) = (placement.id, placement.asked, placement.class)
+      why = enters_as(Entry(ledger, id), class.skill) else fail Refusal.no_maker_for(class.skill)
+      "moved {id} from {asked.name} to {class.name}: {why}"
+    }
+  }
+}
+
+fn totals(decisions: [Decision]) -> Text {
+  placed = decisions.count(decision => decision.outcome is :placed(_))
+  moved = decisions.count(decision => decision.outcome is :placed(found) and found.is_moved())
+  "{placed} placed, {moved} of them moved, {decisions.size - placed} turned away."
+}
