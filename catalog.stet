@@ -1,21 +1,24 @@
 // An index of a ledger's quilts. `lookup` reads every quilt to answer a question, which is quickest
 // for one entry, but far too slow for a fair's thousands. This gives the same answers.
 import ./ledger { Ledger }
-import ./lookup { NotFound, names_of }
+import ./lookup { NotFound, names_of, quilters }
 import ./matches { grouped }
 import ./names { NameKey, key_of }
+import ./rules { Year }
 
 // A quilt is known here by its position in the ledger.
 pub type Catalog {
   pub readonly ledger: read Ledger,
   by_name: Map<NameKey, List<Int>>,  // ids too
+  makers: List<Set<NameKey>>,
 }
 
 pub fn Catalog.new(ledger: Ledger) -> Catalog {
   quilts = ledger.quilts
   positions = List.filled_by(quilts.size, at => at)
   names = List.filled_by(quilts.size, at => names_of(quilts.value_at(at)))
-  Catalog { ledger, by_name: grouped(positions, names) }
+  makers = List.filled_by(quilts.size, at => quilters(quilts.value_at(at)))
+  Catalog { ledger, by_name: grouped(positions, names), makers }
 }
 
 pub fn Catalog.find_id(self, id_or_name: Str) -> Text fails NotFound {
@@ -25,4 +28,42 @@ pub fn Catalog.find_id(self, id_or_name: Str) -> Text fails NotFound {
   ids = named.map(at => copy @ledger.quilts.value_at(at).id)
   if ids.size > 1 { fail NotFound.several_quilts(id_or_name, ids) }
   ids[0]
+}
+
+// Returns, for each of these ids on record, those of its lookalikes in the ledger's order. Quilts
+// are grouped and not compared, so a name or a maker that thousands share doesn't slow it down.
+pub fn Catalog.lookalikes(self, ids: [Text]) -> Map<Text, List<Text>> {
+  quilts = @ledger.quilts
+  var found = Map<Int, Set<Int>>()
+  for id in ids {
+    found[quilts.position(key_of(id)) else panic("it's on record")] = Set()
+  }
+
+  for _, twins in @by_year_and_makers() { note_alike(edit found, twins) }
+  for _, named in @by_name {
+    if named.size == 1 or not named.any(at => found.has(at)) { continue }
+    for _, namesakes in grouped(named, @makers) { note_alike(edit found, namesakes) }
+  }
+
+  Map.of_pairs(found.map((at, alike) => {
+    others = alike.filter_map(other => if other == at { none } else { other }).sorted()
+    (copy quilts.value_at(at).id, others.map(other => copy quilts.value_at(other).id))
+  }))
+}
+
+fn Catalog.by_year_and_makers(self) -> Map<(Year, List<Text>), List<Int>> {
+  var groups = Map<(Year, List<Text>), List<Int>>()
+  for at, makers in @makers {
+    key = (@ledger.quilts.value_at(at).finished, makers.map(maker => Text(maker)).sorted())
+    groups.get_or_insert(key, []).push(at)
+  }
+
+  groups
+}
+
+// Adds the whole group to the finds of each quilt in it that was asked about.
+fn note_alike(edit found: Map<Int, Set<Int>>, group: [Int]) {
+  for at in group {
+    if edit found.get(at) is some(alike) { alike.extend(group) }
+  }
 }

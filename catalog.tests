@@ -12,3 +12,19 @@ test "a quilt is found just as `entry` finds it, or refused with the same messag
     expect (catalog.find_id(typed) catch e { "{e}" }) == expected
   }
 }
+
+test "each quilt that's asked about has the lookalikes that `entry` warns of" (
+  drawn: [(Row, Bool)],
+) {
+  ledger = ledger_of(drawn.map(((row, _)) => copy row))
+  var expected = Map<Text, List<Text>>()
+  for at, (_, is_asked_about) in drawn {
+    quilt = ledger.quilts.value_at(at)
+    if is_asked_about {
+      expected[quilt.id] = lookup.lookalikes(ledger, quilt).map(other => copy other.id)
+    }
+  }
+
+  // A quilt that enters in both skills is asked about twice.
+  expect Catalog(ledger).lookalikes(expected.keys() + expected.keys()) == expected
+}

@@ -7,7 +7,7 @@ import ./entries { Entry }
 import ./ledger { Ledger, Refusal }
 import ./lineups { Entrant, Lineup, Roster }
 import ./placements { Decision }
-import ./reports { title }
+import ./reports { title, warning }
 import ./rules { Rules }
 
 // The lineup has to have been made from this ledger, as it is now.
@@ -35,10 +35,9 @@ fn heading(roster: Roster, rules: Rules) -> Text {
 
 fn entrant_lines(ledger: Ledger, entrant: Entrant) -> List<Text> {
   entry = Entry(ledger, entrant.id)
-  [
-    "  {entrant.id}, {title(entry.quilt)}",
-    "    If it wins: {change_sentences(entry, entrant.if_it_wins).join(" ")}",
-  ]
+  notes = entrant.lookalikes.map(other => warning("it", ledger.quilt(other), ledger.rules))
+    + ["If it wins: {change_sentences(entry, entrant.if_it_wins).join(" ")}"]
+  ["  {entrant.id}, {title(entry.quilt)}"] + notes.map(note => "    {note}")
 }
 
 // Returns none for a row that got the class that it asked for.

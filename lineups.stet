@@ -8,8 +8,11 @@ import ./ledger { Ledger }
 import ./placements { Decision, Request, decide }
 import ./rules { Class, Ribbon, Rules }
 
-// `if_it_wins` is for that win alone, in its class at the class's final size.
-pub data Entrant { id: Text, if_it_wins: Forecast }
+pub data Entrant {
+  id: Text,
+  lookalikes: List<Text>,  // the ids of the other quilts that it may be
+  if_it_wins: Forecast,    // for that win alone, at its class's final size
+}
 
 // The entrants are in the rows' order.
 pub data Roster { class: Class, entrants: List<Entrant> }
@@ -22,21 +25,33 @@ pub fn Roster.is_thin(self, rules: Rules) -> Bool { 0 < @entrants.size < rules.m
 pub fn line_up(ledger: Ledger, requests: [Request]) -> Lineup {
   catalog = Catalog(ledger)
   decisions = decide(catalog, requests)
-  rosters = ledger.rules.classes.map(class => roster(catalog, class, placed_in(class, decisions)))
+  lookalikes = catalog.lookalikes(decisions.filter_map(decision => decision.placement()?.id))
+  rosters = ledger.rules.classes.map(
+    class => roster(catalog, lookalikes, class, placed_in(class, decisions))
+  )
   Lineup { decisions, rosters }
 }
 
 // Returns the ids of the quilts that were placed in this class.
 fn placed_in(class: Class, decisions: [Decision]) -> List<Text> {
-  decisions.filter_map(decision => match decision.outcome {
-    :placed(placement) if placement.class == class => copy placement.id
-    else => none
+  decisions.filter_map(decision => {
+    placement = try decision.placement()
+    if placement.class == class { copy placement.id } else { none }
   })
 }
 
-fn roster(catalog: Catalog, class: Class, ids: [Text]) -> Roster {
+fn roster(
+  catalog: Catalog,
+  lookalikes: Map<Text, List<Text>>,
+  class: Class,
+  ids: [Text],
+) -> Roster {
   entrants = ids.map(id => {
-    entrant(catalog, id, Ribbon { skill: class.skill, place: 1, entrants: ids.size })
+    entrant(catalog, id, lookalikes[id], Ribbon {
+      skill: class.skill,
+      place: 1,
+      entrants: ids.size,
+    })
   }) catch _ {
     panic("a quilt that was placed is on record, and somebody did the judged work")
   }
@@ -44,6 +59,6 @@ fn roster(catalog: Catalog, class: Class, ids: [Text]) -> Roster {
   Roster { class, entrants }
 }
 
-fn entrant(catalog: Catalog, id: Str, win: Ribbon) -> Entrant {
-  Entrant { id, if_it_wins: forecast(Entry(catalog.ledger, id), win) }
+fn entrant(catalog: Catalog, id: Str, take lookalikes: List<Text>, win: Ribbon) -> Entrant {
+  Entrant { id, lookalikes, if_it_wins: forecast(Entry(catalog.ledger, id), win) }
 }

@@ -126,7 +126,7 @@ pub fn first_namesakes(ledger: Ledger) -> List<Int?> {
   first_matches(names, makers)
 }
 
-fn quilters(quilt: Quilt) -> Set<NameKey> {
+internal fn quilters(quilt: Quilt) -> Set<NameKey> {
   claim every role, _ in quilt.makers { result.has(role.quilter) }
   claim every quilter in result {
     any role, _ in quilt.makers { role.quilter == quilter }

@@ -46,6 +46,10 @@ pub type Outcome = placed(Placement) | turned_away(Reason)
 
 pub data Decision { line: Int, outcome: Outcome }
 
+pub fn Decision.placement(self) -> read Placement? {
+  if @outcome is :placed(placement) { placement } else { none }
+}
+
 // The name of the class that each quilt, by its id, has been placed in for each skill.
 type Entered = Map<(Text, Skill), Text>
 

@@ -555,3 +555,31 @@ test "a missing or malformed list of entries stops lineup alone" with scenarios 
     expect others.map(command => run_command("fair {command}")) == answers
   })
 }
+
+test "lineup warns of a retired quilt's return, and still places it" with scenarios {
+  with_example(() => {
+    report = lineup_of(
+      ["Q5,102 Intermediate piecing", "Q4,201 Beginner stitching", "Q6,203 Professional stitching"],
+      "Q5,Fresh Start,,2023,Ann Lee,Ann Lee,,\nQ6,Wren,,2027,Eve Ray,Bea Cho,,Bea Cho\n",
+    )
+    expect report == """
+      101 Beginner piecing: 0 entrants
+      102 Intermediate piecing: 1 entrant, thin
+        Q5, Fresh Start
+          Check that it isn't Q1, Prairie Dawn (formerly Harvest Star): retired for its wins.
+          If it wins: Nobody moves up. The quilt has 2 wins left.
+      103 Master piecing: 0 entrants
+      201 Beginner stitching: 0 entrants
+      202 Amateur stitching: 0 entrants
+      203 Professional stitching: 2 entrants, thin
+        Q4, Two Sisters
+          If it wins: Nobody moves up. The quilt has 1 win left.
+        Q6, Wren
+          If it wins: Nobody moves up. The quilt has 2 wins left.
+
+      Line 3: moved Q4 from 201 Beginner stitching to 203 Professional stitching: it enters as Professional, the division of Bea Cho.
+      3 placed, 1 of them moved, 0 turned away.
+
+      """
+  })
+}
