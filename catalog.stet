@@ -9,7 +9,8 @@ import ./rules { Year }
 // A quilt is known here by its position in the ledger.
 pub type Catalog {
   pub readonly ledger: read Ledger,
-  by_name: Map<NameKey, List<Int>>,  // ids too
+  by_name: Map<NameKey, List<Int>>,   // ids too
+  by_maker: Map<NameKey, List<Int>>,  // in either skill
   makers: List<Set<NameKey>>,
 }
 
@@ -18,7 +19,12 @@ pub fn Catalog.new(ledger: Ledger) -> Catalog {
   positions = List.filled_by(quilts.size, at => at)
   names = List.filled_by(quilts.size, at => names_of(quilts.value_at(at)))
   makers = List.filled_by(quilts.size, at => quilters(quilts.value_at(at)))
-  Catalog { ledger, by_name: grouped(positions, names), makers }
+  Catalog {
+    ledger,
+    by_name: grouped(positions, names),
+    by_maker: grouped(positions, makers),
+    makers,
+  }
 }
 
 pub fn Catalog.find_id(self, id_or_name: Str) -> Text fails NotFound {
@@ -28,6 +34,10 @@ pub fn Catalog.find_id(self, id_or_name: Str) -> Text fails NotFound {
   ids = named.map(at => copy @ledger.quilts.value_at(at).id)
   if ids.size > 1 { fail NotFound.several_quilts(id_or_name, ids) }
   ids[0]
+}
+
+pub fn Catalog.is_on_one_quilt(self, quilter: NameKey) -> Bool {
+  @by_maker.get(quilter) is some([_])
 }
 
 // Returns, for each of these ids on record, those of its lookalikes in the ledger's order. Quilts

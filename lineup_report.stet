@@ -36,6 +36,7 @@ fn heading(roster: Roster, rules: Rules) -> Text {
 fn entrant_lines(ledger: Ledger, entrant: Entrant) -> List<Text> {
   entry = Entry(ledger, entrant.id)
   notes = entrant.lookalikes.map(other => warning("it", ledger.quilt(other), ledger.rules))
+    + entrant.new_makers.map(name => "Check that {name} is new: no other quilt lists that name.")
     + ["If it wins: {change_sentences(entry, entrant.if_it_wins).join(" ")}"]
   ["  {entrant.id}, {title(entry.quilt)}"] + notes.map(note => "    {note}")
 }

@@ -6,11 +6,13 @@ import ./entries { Entry }
 import ./forecasts { Forecast, forecast }
 import ./ledger { Ledger }
 import ./placements { Decision, Request, decide }
-import ./rules { Class, Ribbon, Rules }
+import ./quilts { Quilt }
+import ./rules { Class, Ribbon, Rules, Skill }
 
 pub data Entrant {
   id: Text,
   lookalikes: List<Text>,  // the ids of the other quilts that it may be
+  new_makers: List<Text>,  // names that may be misspelled, since no other quilt lists them
   if_it_wins: Forecast,    // for that win alone, at its class's final size
 }
 
@@ -60,5 +62,23 @@ fn roster(
 }
 
 fn entrant(catalog: Catalog, id: Str, take lookalikes: List<Text>, win: Ribbon) -> Entrant {
-  Entrant { id, lookalikes, if_it_wins: forecast(Entry(catalog.ledger, id), win) }
+  entry = Entry(catalog.ledger, id)
+  Entrant {
+    id,
+    lookalikes,
+    new_makers: new_makers(catalog, entry.quilt, win.skill),
+    if_it_wins: forecast(entry, win),
+  }
+}
+
+// Only a quilt with no ribbon is checked, and only for the work that's judged.
+fn new_makers(catalog: Catalog, quilt: Quilt, skill: Skill) -> List<Text> {
+  if not quilt.ribbons.is_empty() { return [] }
+  quilt.makers.filter_map((role, maker) => {
+    if role.skill == skill and catalog.is_on_one_quilt(role.quilter) {
+      copy maker.name
+    } else {
+      none
+    }
+  })
 }

@@ -5,7 +5,7 @@ import ./names { key_of }
 import ./quilters
 import ./quilts { Role }
 import ./rules { Skill }
-import ./samples { made_by, piecer, sample_ledger }
+import ./samples { award, blue, made_by, piecer, sample_ledger, stitcher }
 
 fn lined_up(drawn: History, forms: [Form]) -> (Ledger, List<Request>, Lineup) {
   history = drawn.possible()
@@ -80,4 +80,21 @@ test "the last row can make the first one's win count, and each forecast is for 
     expect entrant.if_it_wins.promotions.map((_, move) => "{move.name} to {move.to}").join("")
       == if size == 3 { "Bea to 1" } else { "" }
   }
+}
+
+test "the new makers are those of the judged work whom no other quilt lists, until it has a ribbon" {
+  var ledger = sample_ledger()
+  ledger.add_quilt(made_by([stitcher("CY")], id: "Q4"))
+  makers = ["Zoe", "Cy", "Bea", "Dot", "zoe"].map(name => piecer(name))
+  ledger.add_quilt(made_by([stitcher("Eve"), stitcher("DOT")] + makers, id: "Q5"))
+  requests =
+    ["Beginner piecing", "Beginner stitching"].map(class => Request { line: 2, quilt: "Q5", class })
+  expect new_makers_in(line_up(ledger, requests)) == ["Zoe", "Dot", "Eve", "DOT"]
+
+  ledger.add_award(award("Q5", Ribbon { ..blue(:stitching), place: 5 }, "Quilting"))
+  expect new_makers_in(line_up(ledger, requests)).is_empty()
+}
+
+fn new_makers_in(lineup: Lineup) -> List<Text> {
+  lineup.rosters.flat_map(roster => roster.entrants.flat_map(entrant => copy entrant.new_makers))
 }

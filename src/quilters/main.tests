@@ -583,3 +583,34 @@ test "lineup warns of a retired quilt's return, and still places it" with scenar
       """
   })
 }
+
+test "a quilt that's moved in makes a class contested, and its forecast comes true" with scenarios {
+  with_example(() => {
+    rows = ["Q3,101 Beginner piecing", "Q5,101 Beginner piecing", "Q6,102 Intermediate piecing"]
+    expect lineup_of(rows, rose_and_tulip) == """
+      101 Beginner piecing: 3 entrants
+        Q3, Log Cabin
+          If it wins: Nobody moves up. The quilt has 1 win left.
+        Q5, Rose
+          Check that Anne Lee is new: no other quilt lists that name.
+          If it wins: Nobody moves up. The quilt has 2 wins left.
+        Q6, Tulip
+          If it wins: Bea Cho moves up from Beginner to Intermediate. The quilt has 2 wins left.
+      102 Intermediate piecing: 0 entrants
+      103 Master piecing: 0 entrants
+      201 Beginner stitching: 0 entrants
+      202 Amateur stitching: 0 entrants
+      203 Professional stitching: 0 entrants
+
+      Line 4: moved Q6 from 102 Intermediate piecing to 101 Beginner piecing: it enters as Beginner, the division of Bea Cho.
+      3 placed, 1 of them moved, 0 turned away.
+
+      """
+
+    write_file(
+      "fair/ribbons.csv",
+      example_ribbons + "2027,State Fair,101 Beginner piecing,piecing,3,1,Q6\n",
+    )
+    expect standings_rows().has("Bea Cho piecing Intermediate 2 0 2 wins")
+  })
+}
