@@ -3,14 +3,16 @@
 import ./advice
 import ./entries { Entry }
 import ./forecasts { forecast }
-import ./histories { Contest, Few, History, Placing, Policy, Small, fair_year }
+import ./histories { Contest, Few, Form, History, Placing, Policy, Small, fair_year }
 import ./ledger { Ledger }
+import ./lineup_report
+import ./lineups { line_up }
 import ./lookup
 import ./names { key_of }
 import ./quilters
 import ./quilts { Role }
 import ./reports
-import ./rules { Ribbon, Skill }
+import ./rules { Class, Ribbon, Skill }
 
 data Win { piece: Int, skill: Skill, is_thin: Bool }
 
@@ -265,4 +267,132 @@ test "the advice on a quilt matches the model, under its first name" (drawn: His
     expect printed.lines().filter(line => not line.starts_with("Check that")).join("\n")
       == expected.join("\n")
   }
+}
+
+data Seat { id: Int, class: Class }
+
+data TurnedAway { reason: Text }
+
+fn model_quilt(history: History, cell: Str) -> Int {
+  var ids = List<Int>()
+  for id, piece in history.pieces {
+    if cell == "{id}" or cell == "STAR" or (piece.is_renamed and cell == "rose {id}") {
+      ids.push(id)
+    }
+  }
+
+  if ids is [id] { return id }
+  if ids.is_empty() {
+    fail TurnedAway { reason: "no quilt has the id or name {cell}" }
+  }
+
+  listed = ids.map(id => "{id}").join(", ")
+  fail TurnedAway { reason: "several quilts have been called {cell}, so give an id: {listed}" }
+}
+
+// Returns the quilt and the class that the row asks for.
+fn model_request(history: History, quilt: Str, class: Str) -> Seat {
+  if quilt == "" or class == "" { fail TurnedAway { reason: "the quilt or class is blank" } }
+  id = model_quilt(history, quilt)
+  classes = history.policy.classes()
+  asked = classes.first_where(known => known.name == class.lower_ascii())
+    else fail TurnedAway { reason: "no class is called {class}" }
+  Seat { id, class: asked }
+}
+
+fn model_refusal(history: History, seats: [Seat], asked: Seat) -> Text? {
+  (id, skill) = (asked.id, asked.class.skill)
+  if model_is_retired(history, id) { return "{id} is {model_eligibility(history, id)}" }
+  if history.pieces[id].makers(skill).is_empty() {
+    return "nobody is listed for the {skill.name} of {id}"
+  }
+
+  for seat in seats {
+    if seat.id == id and seat.class.skill == skill { return "{id} is already in {seat.class.name}" }
+  }
+
+  // Each generated division has a class. placements.tests has a quilt with none.
+  open = model_classes(history, id, skill)
+  if open.size == 1 or open.has(asked.class.name) { return none }
+  "{id} has to choose among {open.join("; ")}"
+}
+
+// Adds the row's quilt to the seats, and says why if it was moved.
+fn model_place(history: History, edit seats: List<Seat>, quilt: Str, class: Str) -> Text? {
+  asked = model_request(history, quilt, class)
+  if model_refusal(history, seats, asked) is some(reason) { fail TurnedAway { reason } }
+  (id, skill) = (asked.id, asked.class.skill)
+  open = model_classes(history, id, skill)
+  if open.has(asked.class.name) {
+    seats.push(asked)
+    return none
+  }
+
+  seats.push(Seat { id, class: Class { ..asked.class, name: open[0] } })
+  why = model_advice(history, id, skill)[0].trim_prefix("In {skill.name} ")
+  "moved {id} from {asked.class.name} to {open[0]}: {why}"
+}
+
+// Every quilt is called Star, so a maker in common is enough for a warning.
+fn model_entrant(history: History, id: Int, skill: Skill, entrants: Int) -> List<Text> {
+  piece = history.pieces[id]
+  var lines: List<Text> = ["  {id}, {model_title(history, id)}"]
+  for other, theirs in history.pieces {
+    if other == id or not piece.people().any(person => theirs.people().has(person)) { continue }
+    summary = "{model_title(history, other)}: {model_eligibility(history, other)}"
+    lines.push("    Check that it isn't {other}, {summary}.")
+  }
+
+  has_ribbon = history.contests.any(contest => contest.placings.any(won => won.piece == id))
+  for person in piece.makers(skill) {
+    if not has_ribbon and history.pieces.count(made => made.people().has(person)) == 1 {
+      lines.push("    Check that P{person} is new: no other quilt lists that name.")
+    }
+  }
+
+  // No generated rules tell a class of four from a larger one.
+  changes = model_changes(history, id, skill, min(entrants, 4)).map(line => copy line.trim())
+  lines + ["    If it wins: {changes.join(" ")}"]
+}
+
+fn model_lineup(history: History, forms: [Form]) -> List<Text> {
+  var seats = List<Seat>(), remarks = List<Text>(), moved = 0, turned_away = 0
+  for at, form in forms {
+    (quilt, class) = (history.quilt_cell(form), history.class_cell(form))
+    if quilt == "" and class == "" { continue }
+    move = model_place(history, edit seats, quilt, class) catch e {
+      remarks.push("Line {at + 2}: turned away: {e.reason}.")
+      turned_away += 1
+      continue
+    }
+
+    if move is some(text) {
+      remarks.push("Line {at + 2}: {text}")
+      moved += 1
+    }
+  }
+
+  var lines = List<Text>()
+  for class in history.policy.classes() {
+    here = seats.filter(seat => seat.class.name == class.name)
+    is_thin = here.size > 0 and here.size < history.policy.min_entrants
+    lines.push(
+      "{class.name}: {here.size.with_noun("entrant")}{if is_thin { ", thin" } else { "" }}"
+    )
+    for seat in here {
+      lines.append(model_entrant(history, seat.id, class.skill, here.size))
+    }
+  }
+
+  lines
+    + [""]
+    + remarks
+    + ["{seats.size} placed, {moved} of them moved, {turned_away} turned away."]
+}
+
+test "the printed lineup matches the model" (drawn: History, forms: [Form]) {
+  history = drawn.possible()
+  ledger = load(history)
+  lineup = line_up(ledger, quilters.load_entries(history.entries_csv(forms)))
+  expect lineup_report.describe(ledger, lineup) == model_lineup(history, forms).join("\n") + "\n"
 }
