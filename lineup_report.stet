@@ -2,11 +2,13 @@
 pub module
 
 import printf
+import unicode
 import ./advice { change_sentences, enters_as }
 import ./entries { Entry }
 import ./ledger { Ledger, Refusal }
 import ./lineups { Entrant, Lineup, Roster }
 import ./placements { Decision }
+import ./quilts { Quilt }
 import ./reports { title, warning }
 import ./rules { Rules }
 
@@ -38,7 +40,12 @@ fn entrant_lines(ledger: Ledger, entrant: Entrant) -> List<Text> {
   notes = entrant.lookalikes.map(other => warning("it", ledger.quilt(other), ledger.rules))
     + entrant.new_makers.map(name => "Check that {name} is new: no other quilt lists that name.")
     + ["If it wins: {change_sentences(entry, entrant.if_it_wins).join(" ")}"]
-  ["  {entrant.id}, {title(entry.quilt)}"] + notes.map(note => "    {note}")
+  ["  {entrant.id}, {table_title(entry.quilt)}"] + notes.map(note => "    {note}")
+}
+
+// The table of quilts leaves out the direction marks that come along when a name is pasted.
+fn table_title(quilt: Quilt) -> Text {
+  unicode.format_table([[title(quilt)]], [:left]).trim_suffix("\n")
 }
 
 // Returns none for a row that got the class that it asked for.
