@@ -1,6 +1,6 @@
 #!/bin/sh
 # Runs each command on far more history than a state has: 100,000 quilts by 20,000 quilters, with
-# 300,000 ribbons.
+# 300,000 ribbons, and 5,000 entries.
 set -eu
 
 folder=$(mktemp -d)
@@ -54,6 +54,18 @@ expect_lines 2 'The quilt retires'
 expect_lines 1 'Open: Novices'
 expect_lines 5 "Check that it isn't"
 
+# The entries give an id, a name and a former name in turn. Each has four twins.
+awk 'BEGIN {
+  print "quilt,class"
+  split("Q,Star ,Rose ", prefixes, ",")
+  for (i = 0; i < 5000; i++) printf "%s%d,novices\n", prefixes[i % 3 + 1], 99999 - i * 19
+}' > entries.csv
+"$PROGRAM" . lineup > out
+expect_lines 1 '^Novices: 5000 entrants$'
+expect_lines 20000 "Check that it isn't"
+expect_lines 5000 'moves up from Beginner to Master. The quilt retires.$'
+expect_lines 1 '^5000 placed, 0 of them moved, 0 turned away.$'
+
 # The table's warnings mustn't compare every pair, however many quilts share a name or a maker. All
 # of these have had one name. The even ones share a maker too, and each odd one has its own.
 awk 'BEGIN {
@@ -65,3 +77,27 @@ awk 'BEGIN {
 expect_lines 50000 '^Check that'
 expect_lines 49999 "^Check that Q[0-9]*[02468] isn't Q0,"
 expect_lines 1 "^Check that Q0 isn't Q2,"
+
+# Nor must the lineup's. All have still had one name, and now the last 5,000 even ones are entered.
+# Each has a stitcher of its own, and shares its piecer with one other quilt.
+awk 'BEGIN {
+  print "id,name,former_names,finished,pieced_by,stitched_by,paid_for_piecing,paid_for_stitching"
+  for (i = 0; i < 100000; i++) printf "Q%d,Star %d,Rose,2000,Zoë %d,Ann %d,,\n", i, i, i / 2, i
+}' > quilts.csv
+awk 'BEGIN {
+  print "quilt,class"
+  for (i = 90000; i < 100000; i += 2) printf "Star %d,Novices\n", i
+}' > entries.csv
+"$PROGRAM" . lineup > out
+expect_lines 5000 "Check that it isn't Q9[0-9]*[13579],"
+expect_lines 5000 'Check that'
+
+# Now all have one stitcher, and no two share a name or a piecer. None has a ribbon.
+awk 'BEGIN {
+  print "id,name,former_names,finished,pieced_by,stitched_by,paid_for_piecing,paid_for_stitching"
+  for (i = 0; i < 100000; i++) printf "Q%d,Star %d,,2000,Zoë %d,Ann,,\n", i, i, i
+}' > quilts.csv
+echo year,fair,class,skill,entrants,place,quilt > ribbons.csv
+"$PROGRAM" . lineup > out
+expect_lines 5000 'Check that Zoë 9[0-9]* is new'
+expect_lines 5000 'Check that'

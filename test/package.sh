@@ -14,19 +14,39 @@ cat > src/main.stet <<'END'
 import fair/quilters
 import fair/quilters/entries { Entry }
 import fair/quilters/forecasts { forecast }
+import fair/quilters/lineups { line_up }
 import fair/quilters/rules { Ribbon }
 
 const rules_json: Str = embed "rules.json"
 const quilts_csv: Str = embed "quilts.csv"
 const ribbons_csv: Str = embed "ribbons.csv"
+const entries_csv: Str = embed "entries.csv"
 
 fn main() {
   ledger = quilters.load(rules_json, quilts_csv, ribbons_csv)
   outcome = forecast(Entry(ledger, "Q4"), Ribbon { skill: :piecing, place: 1, entrants: 12 })
   Console.print(outcome.promotions.map((_, promotion) => copy promotion.name).join("; "))
+
+  lineup = line_up(ledger, quilters.load_entries(entries_csv))
+  for decision in lineup.decisions {
+    match decision.outcome {
+      :placed(placement) => Console.print("{placement.id} in {placement.class.name}")
+      :turned_away(:retired(id, why)) => Console.print("{id} {why.name}")
+      :turned_away(reason) => Console.print("{reason}")
+    }
+  }
+
+  Console.print("{lineup.rosters[0].entrants[0].if_it_wins.eligibility}")
 }
 END
 
 stet build src/main.stet --dev -o user
-moved_up=$(./user)
-[ "$moved_up" = "Ann Lee; Bea Cho" ] || { echo "expected Ann and Bea, but got: $moved_up"; exit 1; }
+./user > out
+diff - out <<'END'
+Ann Lee; Bea Cho
+Q3 in 101 Beginner piecing
+Q4 in 102 Intermediate piecing
+Q1 won_too_much
+Q4 in 201 Beginner stitching
+1 win left, through 2030
+END
