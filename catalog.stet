@@ -13,27 +13,52 @@ pub type Catalog {
   by_maker: Map<NameKey, List<Int>>,  // in either skill
   makers: List<Set<NameKey>>,
 }
+  // A quilt is listed only under names that it has had.
+  claim every name, named in @by_name {
+    every at in named {
+      0 <= at < @ledger.quilts.size and names_of(@ledger.quilts.value_at(at)).has(name)
+    }
+  }
 
 pub fn Catalog.new(ledger: Ledger) -> Catalog {
+  claim identical(result.ledger, ledger)
+
   quilts = ledger.quilts
   positions = List.filled_by(quilts.size, at => at)
   names = List.filled_by(quilts.size, at => names_of(quilts.value_at(at)))
   makers = List.filled_by(quilts.size, at => quilters(quilts.value_at(at)))
-  Catalog {
-    ledger,
-    by_name: grouped(positions, names),
-    by_maker: grouped(positions, makers),
-    makers,
+  by_name = grouped(positions, names)
+
+  prove every name, named in by_name {
+    every at in named { 0 <= at < quilts.size and names[at].has(name) }
   }
+
+  Catalog { ledger, by_name, by_maker: grouped(positions, makers), makers }
 }
 
 pub fn Catalog.find_id(self, id_or_name: Str) -> Text fails NotFound {
+  spec wanted = key_of(id_or_name)
+  claim if @ledger.quilts.has(wanted) { succeeds and key_of(result) == wanted }
+
+  // It never answers with some other quilt.
+  claim if succeeds {
+    @ledger.quilts.get(key_of(result)) is some(quilt)
+      and quilt.id == result
+      and (key_of(result) == wanted or names_of(quilt).has(wanted))
+  }
+
   key = key_of(id_or_name)
   if @ledger.quilts.get(key) is some(quilt) { return quilt.id }
   named = @by_name.get(key) else fail NotFound.no_such_quilt(id_or_name)
-  ids = named.map(at => copy @ledger.quilts.value_at(at).id)
-  if ids.size > 1 { fail NotFound.several_quilts(id_or_name, ids) }
-  ids[0]
+  if named is [at] {
+    only = @ledger.quilts.value_at(at)
+    prove named.has(at)
+    prove names_of(only).has(key)
+    prove identical(@ledger.quilts.get(key_of(only.id)), only)
+    return only.id
+  }
+
+  fail NotFound.several_quilts(id_or_name, named.map(at => copy @ledger.quilts.value_at(at).id))
 }
 
 pub fn Catalog.is_on_one_quilt(self, quilter: NameKey) -> Bool {

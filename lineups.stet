@@ -5,7 +5,7 @@ import ./catalog { Catalog }
 import ./entries { Entry }
 import ./forecasts { Forecast, forecast }
 import ./ledger { Ledger }
-import ./placements { Decision, Request, decide }
+import ./placements { Decision, Request, decide, none_enters_twice }
 import ./quilts { Quilt }
 import ./rules { Class, Ribbon, Rules, Skill }
 
@@ -25,8 +25,63 @@ pub data Lineup { decisions: List<Decision>, rosters: List<Roster> }
 pub fn Roster.is_thin(self, rules: Rules) -> Bool { 0 < @entrants.size < rules.min_entrants }
 
 pub fn line_up(ledger: Ledger, requests: [Request]) -> Lineup {
+  // Each row gets one decision, about the quilt and the class that it named.
+  claim result.decisions.size == requests.size
+  claim every at, decision in result.decisions {
+    decision.line == requests[at].line
+      and if decision.outcome is :placed(placement) { placement.answers(requests[at], ledger) }
+  }
+
+  // A quilt is placed only in a class that's open to it, and at most once in each skill.
+  claim every decision in result.decisions {
+    if decision.outcome is :placed(placement) {
+      if Entry(ledger, placement.id) returns entry {
+        entry.open_classes(placement.class.skill).has(placement.class)
+      }
+    }
+  }
+
+  claim none_enters_twice(result.decisions)
+
+  // Each class lists the quilts that were placed in it, once each, and no others.
+  claim result.rosters.size == ledger.rules.classes.size
+  claim every at, roster in result.rosters {
+    roster.class == ledger.rules.classes[at]
+      and roster.entrants.size == result.decisions.count(
+        decision => decision.outcome is :placed(placement) and placement.class == roster.class
+      )
+  }
+
+  claim every roster in result.rosters {
+    every entrant in roster.entrants {
+      any decision in result.decisions { decision.places(entrant.id, roster.class) }
+    }
+  }
+
+  claim every roster in result.rosters {
+    every at, entrant in roster.entrants {
+      every earlier in roster.entrants[..at] { earlier.id != entrant.id }
+    }
+  }
+
+  // Each forecast is for a win in a class of just that size.
+  claim every roster in result.rosters {
+    every entrant in roster.entrants {
+      win = Ribbon { skill: roster.class.skill, place: 1, entrants: roster.entrants.size }
+      identical(entrant.if_it_wins, forecast(Entry(ledger, entrant.id), win))
+    }
+  }
+
   catalog = Catalog(ledger)
   decisions = decide(catalog, requests)
+  prove every at, decision in decisions {
+    if decision.outcome is :placed(placement) { placement.answers(requests[at], catalog.ledger) }
+  }
+
+  prove every at, decision in decisions {
+    if decision.outcome is :placed(placement) { placement.answers(requests[at], ledger) }
+  }
+
   lookalikes = catalog.lookalikes(decisions.filter_map(decision => decision.placement()?.id))
   rosters = ledger.rules.classes.map(
     class => roster(catalog, lookalikes, class, placed_in(class, decisions))
@@ -36,6 +91,19 @@ pub fn line_up(ledger: Ledger, requests: [Request]) -> Lineup {
 
 // Returns the ids of the quilts that were placed in this class.
 fn placed_in(class: Class, decisions: [Decision]) -> List<Text> {
+  proved require none_enters_twice(decisions)
+
+  claim result.size == decisions.count(
+    decision => decision.outcome is :placed(placement) and placement.class == class
+  )
+  claim every id in result {
+    any decision in decisions { decision.places(id, class) }
+  }
+
+  claim every at, id in result {
+    every earlier in result[..at] { earlier != id }
+  }
+
   decisions.filter_map(decision => {
     placement = try decision.placement()
     if placement.class == class { copy placement.id } else { none }
@@ -48,6 +116,13 @@ fn roster(
   class: Class,
   ids: [Text],
 ) -> Roster {
+  claim result.class == class and result.entrants.size == ids.size
+  claim every at, entrant in result.entrants {
+    win = Ribbon { skill: class.skill, place: 1, entrants: ids.size }
+    entrant.id == ids[at]
+      and identical(entrant.if_it_wins, forecast(Entry(catalog.ledger, entrant.id), win))
+  }
+
   entrants = ids.map(id => {
     entrant(catalog, id, lookalikes[id], Ribbon {
       skill: class.skill,

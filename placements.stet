@@ -3,7 +3,8 @@ pub module
 
 import ./catalog { Catalog }
 import ./entries { Entry }
-import ./lookup { NotFound }
+import ./ledger { Ledger }
+import ./lookup { NotFound, names_of }
 import ./names { NameKey, is_blank, key_of }
 import ./quilts { Eligibility, Retirement }
 import ./rules { Class, Skill }
@@ -55,9 +56,44 @@ type Entered = Map<(Text, Skill), Text>
 
 // Returns a decision for each row, in their order.
 internal fn decide(catalog: Catalog, requests: [Request]) -> List<Decision> {
+  claim result.size == requests.size
+  claim every at, decision in result {
+    decision.line == requests[at].line
+      and if decision.outcome is :placed(placement) {
+        placement.answers(requests[at], catalog.ledger)
+      }
+  }
+
+  claim every decision in result {
+    if decision.outcome is :placed(placement) {
+      if Entry(catalog.ledger, placement.id) returns entry {
+        entry.open_classes(placement.class.skill).has(placement.class)
+      }
+    }
+  }
+
+  claim none_enters_twice(result)
+
   class_keys = catalog.ledger.rules.classes.map(class => key_of(class.name))
   var decisions = List<Decision>(), entered = Entered()
-  for request in requests {
+  for at, request in requests {
+    invariant decisions.size == at
+    invariant every decision in decisions {
+      if decision.outcome is :placed(placement) {
+        if Entry(catalog.ledger, placement.id) returns entry {
+          if entry.open_classes(placement.class.skill) returns open { open.has(placement.class) }
+        }
+      }
+    }
+
+    invariant every decision in decisions {
+      if decision.outcome is :placed(placement) {
+        entered.has((placement.id, placement.class.skill))
+      }
+    }
+
+    invariant none_enters_twice(decisions)
+
     outcome = Outcome.placed(place(catalog, class_keys, entered, request)) catch reason {
       Outcome.turned_away(reason)
     }
@@ -74,6 +110,17 @@ internal fn decide(catalog: Catalog, requests: [Request]) -> List<Decision> {
 
 fn place(catalog: Catalog, class_keys: [NameKey], entered: Entered, request: Request) -> Placement
     fails Reason {
+  spec classes = catalog.ledger.rules.classes
+  proved require class_keys.size == classes.size
+    and every at, key in class_keys { key == key_of(classes[at].name) }
+
+  claim if succeeds { result.answers(request, catalog.ledger) }
+  claim if succeeds {
+    Entry(catalog.ledger, result.id).open_classes(result.class.skill).has(result.class)
+  }
+
+  claim if succeeds { not entered.has((result.id, result.class.skill)) }
+
   if is_blank(request.quilt) or is_blank(request.class) { fail Reason.blank }
   id = catalog.find_id(request.quilt) catch e { fail Reason.not_found(e) }
   asked = find_class(catalog.ledger.rules.classes, class_keys, request.class)
@@ -85,6 +132,11 @@ fn place(catalog: Catalog, class_keys: [NameKey], entered: Entered, request: Req
 // Returns the class with this exact name, or else the only one that matches it. `keys` has the key
 // of each class's name.
 fn find_class(classes: [Class], keys: [NameKey], name: Str) -> Class? {
+  proved require keys.size == classes.size
+    and every at, key in keys { key == key_of(classes[at].name) }
+
+  claim if result is some(found) { classes.has(found) and key_of(found.name) == key_of(name) }
+
   if classes.first_where(class => class.name == name) is some(exact) { return exact }
   key = key_of(name)
   at = try keys.find(key)
@@ -93,6 +145,12 @@ fn find_class(classes: [Class], keys: [NameKey], name: Str) -> Class? {
 
 // `earlier` is the class in this skill that the quilt has already been placed in, if any.
 fn class_for(entry: Entry, asked: Class, earlier: Text?) -> Class fails Reason {
+  spec offered = entry.open_classes(asked.skill)
+  claim succeeds == (earlier is none and (offered.has(asked) or offered.size == 1))
+  claim if succeeds {
+    offered.has(result) and result.skill == asked.skill and (result == asked) == offered.has(asked)
+  }
+
   (id, skill) = (entry.quilt.id, asked.skill)
   if entry.eligibility() is :retired(why) { fail Reason.retired(id, why) }
   if not entry.quilt.has_maker_for(skill) { fail Reason.no_maker(id, skill) }
@@ -104,4 +162,28 @@ fn class_for(entry: Entry, asked: Class, earlier: Text?) -> Class fails Reason {
     [only] => only
     else => fail Reason.has_to_choose(id, open.map(class => copy class.name))
   }
+}
+
+// It's the quilt and the class that the row named, and the quilt stays in that class's skill.
+internal fn Placement.answers(self, request: Request, ledger: Ledger) -> Bool {
+  ledger.quilts.get(key_of(@id)) is some(quilt)
+    and quilt.id == @id
+    and (key_of(@id) == key_of(request.quilt) or names_of(quilt).has(key_of(request.quilt)))
+    and ledger.rules.classes.has(@asked)
+    and key_of(@asked.name) == key_of(request.class)
+    and @class.skill == @asked.skill
+}
+
+pub spec fn none_enters_twice(decisions: [Decision]) -> Bool {
+  every at, later in decisions {
+    every earlier in decisions[..at] {
+      if earlier.outcome is :placed(a) and later.outcome is :placed(b) {
+        a.id != b.id or a.class.skill != b.class.skill
+      }
+    }
+  }
+}
+
+pub spec fn Decision.places(self, id: Str, class: Class) -> Bool {
+  @outcome is :placed(placement) and placement.id == id and placement.class == class
 }
