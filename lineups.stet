@@ -5,7 +5,7 @@ import ./catalog { Catalog }
 import ./entries { Entry }
 import ./forecasts { Forecast, forecast }
 import ./ledger { Ledger }
-import ./placements { Decision, Request, decide, none_enters_twice }
+import ./placements { Decision, Request, decide, has_entered, none_enters_twice }
 import ./quilts { Quilt }
 import ./rules { Class, Ribbon, Rules, Skill }
 
@@ -42,6 +42,14 @@ pub fn line_up(ledger: Ledger, requests: [Request]) -> Lineup {
   }
 
   claim none_enters_twice(result.decisions)
+
+  // A row that's in order gets the class that it asked for, unless an earlier one took its turn.
+  claim every at, decision in result.decisions {
+    if requests[at].as_asked(ledger) is some(due) {
+      decision.places(due.id, due.class)
+        or has_entered(result.decisions[..at], due.id, due.class.skill)
+    }
+  }
 
   // Each class lists the quilts that were placed in it, once each, and no others.
   claim result.rosters.size == ledger.rules.classes.size

@@ -73,6 +73,11 @@ internal fn decide(catalog: Catalog, requests: [Request]) -> List<Decision> {
   }
 
   claim none_enters_twice(result)
+  claim every at, decision in result {
+    if requests[at].as_asked(catalog.ledger) is some(due) {
+      decision.places(due.id, due.class) or has_entered(result[..at], due.id, due.class.skill)
+    }
+  }
 
   class_keys = catalog.ledger.rules.classes.map(class => key_of(class.name))
   var decisions = List<Decision>(), entered = Entered()
@@ -93,6 +98,13 @@ internal fn decide(catalog: Catalog, requests: [Request]) -> List<Decision> {
     }
 
     invariant none_enters_twice(decisions)
+    invariant every key, _ in entered { has_entered(decisions, key.0, key.1) }
+    invariant every done, decision in decisions {
+      if requests[done].as_asked(catalog.ledger) is some(due) {
+        decision.places(due.id, due.class)
+          or has_entered(decisions[..done], due.id, due.class.skill)
+      }
+    }
 
     outcome = Outcome.placed(place(catalog, class_keys, entered, request)) catch reason {
       Outcome.turned_away(reason)
@@ -120,6 +132,9 @@ fn place(catalog: Catalog, class_keys: [NameKey], entered: Entered, request: Req
   }
 
   claim if succeeds { not entered.has((result.id, result.class.skill)) }
+  claim if request.as_asked(catalog.ledger) is some(due) {
+    entered.has((due.id, due.class.skill)) or (succeeds and result == due)
+  }
 
   if is_blank(request.quilt) or is_blank(request.class) { fail Reason.blank }
   id = catalog.find_id(request.quilt) catch e { fail Reason.not_found(e) }
@@ -164,7 +179,8 @@ fn class_for(entry: Entry, asked: Class, earlier: Text?) -> Class fails Reason {
   }
 }
 
-// It's the quilt and the class that the row named, and the quilt stays in that class's skill.
+// For the claims. It's the quilt and the class that the row named, and the quilt stays in that
+// class's skill.
 internal fn Placement.answers(self, request: Request, ledger: Ledger) -> Bool {
   ledger.quilts.get(key_of(@id)) is some(quilt)
     and quilt.id == @id
@@ -186,4 +202,20 @@ pub spec fn none_enters_twice(decisions: [Decision]) -> Bool {
 
 pub spec fn Decision.places(self, id: Str, class: Class) -> Bool {
   @outcome is :placed(placement) and placement.id == id and placement.class == class
+}
+
+pub spec fn has_entered(decisions: [Decision], id: Str, skill: Skill) -> Bool {
+  any decision in decisions {
+    decision.outcome is :placed(placement) and placement.id == id and placement.class.skill == skill
+  }
+}
+
+// For the claims. Returns what the row asks for, if it gives a quilt's id and the exact name of a
+// class that's open to it.
+internal fn Request.as_asked(self, ledger: Ledger) -> Placement? {
+  if is_blank(@quilt) or is_blank(@class) { return none }
+  entry = Entry(ledger, @quilt) catch _ { return none }
+  class = try ledger.rules.classes.first_where(class => class.name == @class)
+  if not entry.open_classes(class.skill).has(class) { return none }
+  Placement { id: entry.quilt.id, asked: class, class }
 }
