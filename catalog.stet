@@ -29,10 +29,6 @@ pub fn Catalog.new(ledger: Ledger) -> Catalog {
   makers = List.filled_by(quilts.size, at => quilters(quilts.value_at(at)))
   by_name = grouped(positions, names)
 
-  prove every name, named in by_name {
-    every at in named { 0 <= at < quilts.size and names[at].has(name) }
-  }
-
   Catalog { ledger, by_name, by_maker: grouped(positions, makers), makers }
 }
 

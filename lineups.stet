@@ -86,10 +86,6 @@ pub fn line_up(ledger: Ledger, requests: [Request]) -> Lineup {
     if decision.outcome is :placed(placement) { placement.answers(requests[at], catalog.ledger) }
   }
 
-  prove every at, decision in decisions {
-    if decision.outcome is :placed(placement) { placement.answers(requests[at], ledger) }
-  }
-
   lookalikes = catalog.lookalikes(decisions.filter_map(decision => decision.placement()?.id))
   rosters = ledger.rules.classes.map(
     class => roster(catalog, lookalikes, class, placed_in(class, decisions))

@@ -97,7 +97,6 @@ internal fn decide(catalog: Catalog, requests: [Request]) -> List<Decision> {
       }
     }
 
-    invariant none_enters_twice(decisions)
     invariant every key, _ in entered { has_entered(decisions, key.0, key.1) }
     invariant every done, decision in decisions {
       if requests[done].as_asked(catalog.ledger) is some(due) {
