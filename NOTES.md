@@ -68,3 +68,4 @@ None.
 - The lineup asks whether a maker is new only on a quilt with no ribbon, of any place or skill.
   Every other quilt on record counts as listing a name, even if it's retired or wasn't entered.
 - Each forecast in a lineup is for that win alone, and warnings change no placing.
+- The lineup's counts and line numbers are plain digits, as in `1200 entrants`.

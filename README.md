@@ -2,7 +2,8 @@
 
 A library, with a small command, that turns years of fair ribbons into each quilter's division and
 each quilt's remaining eligibility. It lists the classes open to an entry, and says what one more
-win would change. Piecing and stitching are credited separately.
+win would change, for one quilt or for a whole fair's. Piecing and stitching are credited
+separately.
 
 ## Try it
 `stet build src/quilters/main.stet -o tmp/main` builds the command. It takes a folder of records,
@@ -12,6 +13,7 @@ which it only reads.
     tmp/main example quilts               # each quilt's remaining eligibility
     tmp/main example entry "Two Sisters"  # a quilt on record, by its id or any name it has had
     tmp/main example new-entry Rose --finished 2027 --pieced-by "Bea Cho" --paid-stitcher "Flo Diaz"
+    tmp/main example lineup               # each row of entries.csv, placed in a class
 
 The third begins:
 
@@ -35,8 +37,28 @@ name with another, and names the first such other:
 
     Check that Q5 isn't Q1, Prairie Dawn (formerly Harvest Star): retired for its wins.
 
-It exits with 1 if it refuses a record or a quilt, 2 for a wrong command line or a file that can't
-be read, and 3 if output was lost.
+`lineup` takes the rows of entries.csv in order. A quilt goes in the class that it asked for if
+that's open to it, or else is moved to the only one in that skill that is. Otherwise its row is
+turned away with a reason, as it is if the quilt is already in a class of that skill. The report
+lists each class's entrants, and what a win would change at the class's final size:
+
+    101 Beginner piecing: 1 entrant, thin
+      Q3, Log Cabin
+        If it wins: Nobody moves up. The quilt has 1 win left.
+    ...
+
+    Line 3: moved Q4 from 101 Beginner piecing to 102 Intermediate piecing: it enters as Intermediate, the division of Ann Lee.
+    Line 4: turned away: Q1 is retired for its wins.
+    3 placed, 1 of them moved, 1 turned away.
+
+Each entrant gets `entry`'s warnings. If it has no ribbon yet, it also gets one for each maker of
+the judged work who is on no other quilt, since that may be a misspelling. A misspelling that's
+repeated on two quilts is missed.
+
+    Check that Anne Lee is new: no other quilt lists that name.
+
+The command exits with 1 if it refuses a record or a quilt, 2 for a wrong command line or a file
+that can't be read, and 3 if output was lost. `lineup` exits with 0 even if it turned rows away.
 
 ## The records
 Start from a copy of example/. The files are UTF-8.
@@ -68,6 +90,9 @@ pass to the library.
 **ribbons.csv** has a row for each ribbon: its `year`, `fair`, `class`, the `skill` that was judged,
 the number of `entrants`, the `place`, and the id of the `quilt`.
 
+**entries.csv** is only for `lineup`. It has a row for each entry form: the `quilt`, by its id or
+any name that it has had, and the `class` that it asks for. Put a new quilt in quilts.csv first.
+
 ## The library
 In your own project, run `stet add DIR fair/quilters`, where DIR is this folder. The library reads
 and prints nothing. `quilters.load` makes a `Ledger` from the text of the three files. Or start with
@@ -86,6 +111,10 @@ and prints nothing. `quilters.load` makes a `Ledger` from the text of the three 
 
 `ledger.level(role)` is a quilter's division in a skill, as a position in the rules. An `Entry` has
 `level(skill)`, `open_classes(skill)` and `eligibility()`.
+
+`lineups.line_up(ledger, requests)` takes the rows from `quilters.load_entries`, or `Request`s of
+your own. Its `decisions` have each row's `Placement` or `Reason`, and its `rosters` have each
+class's entrants, with their warnings and forecasts. `lineup_report.describe` makes the report.
 
 ## What's proved
 These hold of the library's calls, for any rules and any history.
@@ -130,6 +159,16 @@ These hold of the library's calls, for any rules and any history.
   recording it would bring about, and each promotion has the name of the maker who would move up.
   Among wins in a skill, all that matters is whether the class is thin.
 
+**A lineup**
+- Each row gets one decision. If it's placed, the quilt has the id or has had the name that the row
+  gave, and the class is open to it, in the skill that the row asked for. No quilt is placed twice
+  in a skill.
+- A row that gives a quilt's id and the exact name of a class that's open to it, neither of them
+  blank, gets that class, unless an earlier row placed the quilt in that skill.
+- Each class lists the quilts that were placed in it, once each, and no others.
+- Each entrant's forecast is the one for a first place in a class of that size. So, as above, it's
+  what recording that win would bring about.
+
 **Where the proofs stop.** They begin at the calls above and end at the values that those return.
 They take `key_of` and `is_blank` at their word on which names match and which are blank. They say
 whether a record is refused, but not which reason is given. They're about calls that finish, so they
@@ -143,12 +182,16 @@ lists, which quilt a warning below the table names and that no other quilt gets 
 column, the exit codes and all that's printed. Names are tried with every space, dash and unseen
 character that Unicode has.
 
-Generated histories are compared with a slow model, from the files' text to the printed tables and
-advice. They have up to three quilters and four divisions, with shared and paid work, ties, thin
-classes, classes for several divisions, and renamed, new and old quilts. The warnings have a model
-of their own, and generated lists of makers go through every column and option. A script runs each
-command on 100,000 quilts and 300,000 ribbons, which takes under a second and about 250 MB. Another
-adds the library to a new project and calls it.
+Of a lineup, it's only tested that a row finds its quilt by name just as `entry` does, that a class
+is found by a loose spelling, and that a row that could be moved is. So are the reason for turning
+a row away, the entrants' order, both kinds of warning, and which classes are called thin.
+
+Generated histories are compared with a slow model, from the files' text to the printed tables,
+advice and lineup. They have up to three quilters and four divisions, with shared and paid work,
+ties, thin classes, classes for several divisions, and renamed, new and old quilts. The warnings
+have a model of their own, and generated lists of makers go through every column and option. A
+script runs each command on 100,000 quilts, 300,000 ribbons and 5,000 entries, which takes under a
+second and about 250 MB. Another adds the library to a new project and calls it.
 
 ## Limits
 - Nothing can tell that two spellings are one quilter. A name that isn't on record is a new
@@ -156,5 +199,7 @@ adds the library to a new project and calls it.
 - A semicolon always separates former names. `Stars; Stripes` becomes two, so the quilt keeps its
   record, but isn't found, or warned of, by that whole name.
 - A quilt that returns with a new id, a new name and new makers can't be recognized.
+- A lineup prints every warning, and every id of a name that's ambiguous. So thousands of entrants
+  that all look alike make a report of millions of lines.
 
 NOTES.md has the rest of the rules.
