@@ -20,8 +20,9 @@ pub data Division { name: Text, wins: Positive? = none, paid_work: Bool = false 
 
 pub type Divisions = List<Division> where it.size > 0, "needs at least one division"
 
-// `divisions` names the divisions that may enter.
-pub data Class { name: Text, skill: Skill, divisions: List<Text> }
+// `divisions` names the divisions that may enter. `fold_into` names the class that takes this one's
+// entrants if it's thin.
+pub data Class { name: Text, skill: Skill, divisions: List<Text>, fold_into: Text? = none }
 
 pub data Rules {
   year: Year,            // the year of the fair that's being entered
@@ -40,6 +41,10 @@ pub data Ribbon { skill: Skill, place: Positive, entrants: Positive }
 
 // What one quilter has done in one skill. `wins` leaves out the thin wins.
 pub data Credit { wins: Count = 0, thin_wins: Count = 0, is_paid: Bool = false }
+
+pub fn Rules.class_called(self, name: Str) -> read Class? {
+  @classes.first_where(class => class.name == name)
+}
 
 pub fn Rules.is_contested_win(self, ribbon: Ribbon) -> Bool {
   ribbon.place <= @winning_places and ribbon.entrants >= @min_entrants
@@ -111,6 +116,9 @@ pub type Mistake =
   | repeated_class(Text)
   | class_without_division(Text)
   | unknown_division(class: Text, division: Text)
+  | unknown_fold(class: Text, into: Text)
+  | chained_fold(class: Text, into: Text)
+  | closed_fold(class: Text, into: Text, division: Text)
 
 pub Mistake is Shown {
   fn text(self) -> Text {
@@ -127,6 +135,11 @@ pub Mistake is Shown {
       :class_without_division(name) => "the class {name} is open to no division"
       :unknown_division(class, division) =>
         "the class {class} lists {division}, which isn't a division"
+      :unknown_fold(class, into) =>
+        "the class {class} folds into {into}, which isn't another class in the same skill"
+      :chained_fold(class, into) => "the class {class} folds into {into}, which has a fold_into too"
+      :closed_fold(class, into, division) =>
+        "the class {class} folds into {into}, which isn't open to {division}"
     }
   }
 }
@@ -138,6 +151,17 @@ pub spec fn Rules.is_valid(self) -> Bool {
       and every name in class.divisions {
         any division in @divisions { division.name == name }
       }
+      and @can_follow_fold(class)
+  }
+}
+
+// It names a class in the same skill that doesn't fold, and is open to all who may enter this one.
+spec fn Rules.can_follow_fold(self, class: Class) -> Bool {
+  if class.fold_into is some(name) {
+    @class_called(name) is some(into)
+      and into.skill == class.skill
+      and into.fold_into is none
+      and every division in class.divisions { into.divisions.has(division) }
   }
 }
 
@@ -185,6 +209,22 @@ pub fn Rules.validate(self) fails Mistake {
         fail Mistake.unknown_division(class.name, name)
       }
     }
+  }
+
+  for class in @classes { @validate_fold(class) }
+}
+
+fn Rules.validate_fold(self, class: Class) {
+  claim succeeds == @can_follow_fold(class)
+
+  name = class.fold_into else return
+  into = @class_called(name) else fail Mistake.unknown_fold(class.name, name)
+  if name == class.name or into.skill != class.skill { fail Mistake.unknown_fold(class.name, name) }
+  if into.fold_into is not none { fail Mistake.chained_fold(class.name, name) }
+
+  // Otherwise a fold could put a quilt where it may not enter, such as among the beginners.
+  for division in class.divisions {
+    if not into.divisions.has(division) { fail Mistake.closed_fold(class.name, name, division) }
   }
 }
 

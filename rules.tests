@@ -69,6 +69,30 @@ test "mistakes in the classes are refused" {
     == :unknown_division("Senior piecing", "Novice")
 }
 
+test "a class folds only into one that's open to all of its divisions" {
+  expect mistake_after(rules => rules.classes[1].fold_into = "Beginner piecing")
+    == :closed_fold("Senior piecing", "Beginner piecing", "Intermediate")
+  expect mistake_after(rules => rules.classes[0].fold_into = "Senior piecing")
+    == :closed_fold("Beginner piecing", "Senior piecing", "Beginner")
+  expect mistake_after(rules => {
+    rules.classes[0].divisions.push("Intermediate")
+    rules.classes[1].fold_into = "Beginner piecing"
+  }) == :closed_fold("Senior piecing", "Beginner piecing", "Advanced")
+
+  expect mistake_after(rules => {
+    rules.classes[0].divisions.extend(["Advanced", "Intermediate"])
+    rules.classes[1].fold_into = "Beginner piecing"
+  }) is none
+}
+
+test "two classes can't fold into each other" {
+  expect mistake_after(rules => {
+    rules.classes[0].divisions = rules.classes[1].divisions
+    rules.classes[0].fold_into = "Senior piecing"
+    rules.classes[1].fold_into = "Beginner piecing"
+  }) == :chained_fold("Beginner piecing", "Senior piecing")
+}
+
 test "a mistake names its division or class" {
   expect Mistake.repeated_division("A").text() == "two divisions are called A"
   expect Mistake.first_division_has_condition("A").text()

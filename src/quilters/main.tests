@@ -614,3 +614,87 @@ test "a quilt that's moved in makes a class contested, and its forecast comes tr
     expect standings_rows().has("Bea Cho piecing Intermediate 2 0 2 wins")
   })
 }
+
+const intermediate = "102 Intermediate piecing"
+const master = "103 Master piecing"
+const open_piecing = "104 Open piecing"
+
+// The example's rules, with Master piecing open to Intermediate too.
+fn wider_rules() -> Text {
+  example_rules.replace(
+    `["Advanced", "Professional"]`,
+    `["Intermediate", "Advanced", "Professional"]`,
+  )
+}
+
+fn with_open_piecing(rules: Str) -> Text {
+  last = `"divisions": ["Professional"] }`
+  added = `{ "name": "104 Open piecing", "skill": "piecing",`
+    + ` "divisions": ["Beginner", "Intermediate", "Advanced", "Professional"] }`
+  rules.replace(last, "{last}, {added}")
+}
+
+fn with_fold(rules: Str, class: Str, into: Str) -> Text {
+  rules.replace("\"name\": \"{class}\",", "\"name\": \"{class}\", \"fold_into\": \"{into}\",")
+}
+
+const four_more_quilts = """
+  Q5,Rose,,2027,Flo Diaz,,Flo Diaz,
+  Q6,Tulip,,2026,Flo Diaz,,Flo Diaz,
+  Q7,Wren,,2027,Ann Lee,,,
+  Q8,Fan,,2025,Ann Lee,,,
+  """
+
+// Intermediate piecing folds into Master piecing.
+fn with_folding_example(scene: fn()) {
+  with_example(() => {
+    write_file("fair/rules.json", with_fold(wider_rules(), intermediate, master))
+    write_file("fair/quilts.csv", example_quilts + four_more_quilts)
+    write_file("fair/entries.csv", "quilt,class\nQ5,{master}\nQ4,{intermediate}\nQ6,{master}\n")
+    scene()
+  })
+}
+
+fn expect_fold_refused(rules: Str, into: Str, why: Str) {
+  write_file("fair/rules.json", with_fold(rules, intermediate, into))
+  for command in commands {
+    expect run_command("fair {command}")
+      == refused(1, "rules.json: the class {intermediate} folds into {into}, which {why}")
+  }
+}
+
+test "a fold into no other class of the skill, or into one that folds, stops every command"
+    with scenarios {
+  with_folding_example(() => {
+    for into in [
+      "105 Group piecing",
+      "103 master piecing",
+      intermediate,
+      "202 Amateur stitching",
+      "",
+    ] {
+      expect_fold_refused(wider_rules(), into, "isn't another class in the same skill")
+    }
+
+    chained = with_fold(with_open_piecing(wider_rules()), master, open_piecing)
+    expect_fold_refused(chained, master, "has a fold_into too")
+  })
+}
+
+test "a fold into a class that its quilts may not enter stops every command" with scenarios {
+  with_folding_example(() => {
+    into = each("101 Beginner piecing", master)
+    expect_fold_refused(example_rules, into, "isn't open to Intermediate")
+  })
+}
+
+test "a fold_into changes no other command's answer" with scenarios {
+  with_folding_example(() => {
+    others = commands.filter(command => command != "lineup")
+    answers = others.map(command => run_command("fair {command}"))
+    expect answers.all(answer => answer.exit_code == 0)
+
+    write_file("fair/rules.json", wider_rules())
+    expect others.map(command => run_command("fair {command}")) == answers
+  })
+}
