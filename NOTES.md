@@ -72,9 +72,10 @@
 - A `fold_into` is the exact name of another class in the same skill, which has no `fold_into` and
   lists every division that this one does. Any other stops every command. A `null` is no setting.
 - Once all the rows are placed, each thin class with a `fold_into` is folded whole, even if the
-  other class is empty or stays thin. Quilts that were moved into a class count toward its size.
-- A line about a row names the class that its quilt was in before folding. A fold isn't a move, even
-  if it takes a quilt that was moved on to a third class.
+  other class is empty or stays thin.
+- A line about a row names the class that its quilt was in before folding. A fold isn't a move.
+- No row is moved to a class with a `fold_into`. The class that it folds into is open to the same
+  quilts, so such a row has to choose.
 - The lineup spells ids and classes as they're on record, unless it couldn't find them.
 - The lineup asks whether a maker is new only on a quilt with no ribbon, of any place or skill.
   Every other quilt on record counts as listing a name, even if it's retired or wasn't entered.

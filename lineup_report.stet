@@ -7,7 +7,7 @@ import ./advice { change_sentences, enters_as }
 import ./entries { Entry }
 import ./ledger { Ledger, Refusal }
 import ./lineups { Entrant, Lineup, Roster }
-import ./placements { Decision }
+import ./placements { Decision, Placement }
 import ./quilts { Quilt }
 import ./reports { title, warning }
 import ./rules { Rules }
@@ -25,6 +25,7 @@ pub fn describe(ledger: Ledger, lineup: Lineup) -> Text fails Refusal {
     if remark(ledger, decision) is some(text) { lines.push("Line {decision.line}: {text}.") }
   }
 
+  lines.append(lineup.decisions.filter_map(decision => fold_line(try decision.placement())))
   lines.push(totals(lineup.decisions))
   lines.map(line => printf.replace_control_chars(line) + "\n").join("")
 }
@@ -48,17 +49,22 @@ fn table_title(quilt: Quilt) -> Text {
   unicode.format_table([[title(quilt)]], [:left]).trim_suffix("\n")
 }
 
-// Returns none for a row that got the class that it asked for.
+// Returns none for a row that got the class that it asked for, even if that was then folded.
 fn remark(ledger: Ledger, decision: Decision) -> Text? {
   match decision.outcome {
     :turned_away(reason) => "turned away: {reason}"
     :placed(placement) => {
       if not placement.is_moved() { return none }
-      (id, asked, class) = (placement.id, placement.asked, placement.class)
+      (id, asked, class) = (placement.id, placement.asked, placement.before_folding())
       why = enters_as(Entry(ledger, id), class.skill) else fail Refusal.no_maker_for(class.skill)
       "moved {id} from {asked.name} to {class.name}: {why}"
     }
   }
+}
+
+fn fold_line(placement: Placement) -> Text? {
+  thin = try placement.folded_from
+  "Folded {placement.id} from {thin.name} into {placement.class.name}."
 }
 
 fn totals(decisions: [Decision]) -> Text {

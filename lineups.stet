@@ -3,6 +3,7 @@ pub module
 
 import ./catalog { Catalog }
 import ./entries { Entry }
+import ./folds { with_folds }
 import ./forecasts { Forecast, forecast }
 import ./ledger { Ledger }
 import ./placements { Decision, Request, decide, has_entered, none_enters_twice }
@@ -20,6 +21,7 @@ pub data Entrant {
 pub data Roster { class: Class, entrants: List<Entrant> }
 
 // Has a decision for each row, in their order, and a roster for each class, in the rules' order.
+// Both are as they stand after folding.
 pub data Lineup { decisions: List<Decision>, rosters: List<Roster> }
 
 pub fn Roster.is_thin(self, rules: Rules) -> Bool { 0 < @entrants.size < rules.min_entrants }
@@ -81,7 +83,7 @@ pub fn line_up(ledger: Ledger, requests: [Request]) -> Lineup {
   }
 
   catalog = Catalog(ledger)
-  decisions = decide(catalog, requests)
+  decisions = with_folds(ledger.rules, decide(catalog, requests))
   prove every at, decision in decisions {
     if decision.outcome is :placed(placement) { placement.answers(requests[at], catalog.ledger) }
   }

@@ -12,10 +12,19 @@ import ./rules { Class, Skill }
 // One row, as it was typed. `quilt` is an id or a name, and `line` is only for the report.
 pub data Request { line: Int, quilt: Text, class: Text }
 
-// `id` is the quilt's, as it's spelled on record.
-pub data Placement { id: Text, asked: Class, class: Class }
+pub data Placement {
+  id: Text,  // the quilt's, as it's spelled on record
+  asked: Class,
+  class: Class,                // where it's judged
+  folded_from: Class? = none,  // the thin class that it was in, if that was folded into `class`
+}
 
-pub fn Placement.is_moved(self) -> Bool { @class != @asked }
+pub fn Placement.before_folding(self) -> read Class {
+  if @folded_from is some(thin) { thin } else { @class }
+}
+
+// A fold isn't a move.
+pub fn Placement.is_moved(self) -> Bool { @before_folding() != @asked }
 
 // A row is turned away for the first of these that applies.
 pub type Reason =
@@ -54,7 +63,7 @@ pub fn Decision.placement(self) -> read Placement? {
 // The name of the class that each quilt, by its id, has been placed in for each skill.
 type Entered = Map<(Text, Skill), Text>
 
-// Returns a decision for each row, in their order.
+// Returns a decision for each row, in their order, before any class is folded.
 internal fn decide(catalog: Catalog, requests: [Request]) -> List<Decision> {
   claim result.size == requests.size
   claim every at, decision in result {

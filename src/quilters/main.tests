@@ -698,3 +698,115 @@ test "a fold_into changes no other command's answer" with scenarios {
     expect others.map(command => run_command("fair {command}")) == answers
   })
 }
+
+test "two thin classes make one contest, and its forecast comes true" with scenarios {
+  with_folding_example(() => {
+    expect run_command("fair lineup") == printed("""
+      101 Beginner piecing: 0 entrants
+      102 Intermediate piecing: 0 entrants
+      103 Master piecing: 3 entrants
+        Q5, Rose
+          If it wins: Nobody moves up. The quilt has 2 wins left.
+        Q4, Two Sisters
+          If it wins: Ann Lee moves up from Intermediate to Advanced. Bea Cho moves up from Beginner to Intermediate. The quilt has 1 win left.
+        Q6, Tulip
+          If it wins: Nobody moves up. The quilt has 2 wins left.
+      201 Beginner stitching: 0 entrants
+      202 Amateur stitching: 0 entrants
+      203 Professional stitching: 0 entrants
+
+      Folded Q4 from 102 Intermediate piecing into 103 Master piecing.
+      3 placed, 0 of them moved, 0 turned away.
+      """)
+
+    write_file("fair/ribbons.csv", example_ribbons + "2027,State Fair,{master},piecing,3,1,Q4\n")
+    rows = standings_rows()
+    expect rows.has("Ann Lee piecing Advanced 4 0 -")
+    expect rows.has("Bea Cho piecing Intermediate 2 0 2 wins")
+  })
+}
+
+test "a class with just enough entrants stays" with scenarios {
+  with_folding_example(() => {
+    rows = [
+      "Q4,102 Intermediate piecing",
+      "Q7,102 Intermediate piecing",
+      "Q8,102 Intermediate piecing",
+      "Q5,103 Master piecing",
+    ]
+    report = lineup_of(rows, four_more_quilts)
+    expect report.lines().has("102 Intermediate piecing: 3 entrants")
+    expect report.lines().has("103 Master piecing: 1 entrant, thin")
+    expect ending_of(report) == "4 placed, 0 of them moved, 0 turned away."
+  })
+}
+
+test "four forms leave a class thin, and it's still thin once it's folded" with scenarios {
+  with_folding_example(() => {
+    rows = [
+      "Q7,102 Intermediate piecing",
+      "Q3,102 Intermediate piecing",
+      "Q4,102 Intermediate piecing",
+      "Q4,103 Master piecing",
+      "Q1,102 Intermediate piecing",
+    ]
+    report = lineup_of(rows, four_more_quilts)
+    expect report.starts_with("""
+      101 Beginner piecing: 1 entrant, thin
+        Q3, Log Cabin
+          If it wins: Nobody moves up. The quilt has 1 win left.
+      102 Intermediate piecing: 0 entrants
+      103 Master piecing: 2 entrants, thin
+        Q7, Wren
+          If it wins: Nobody moves up. The quilt has 2 wins left.
+        Q4, Two Sisters
+          If it wins: Nobody moves up. The quilt has 1 win left.
+
+      """)
+    expect ending_of(report) == """
+      Line 3: moved Q3 from 102 Intermediate piecing to 101 Beginner piecing: it enters as Beginner, the division of Cy Ortiz.
+      Line 5: turned away: Q4 is already in 102 Intermediate piecing.
+      Line 6: turned away: Q1 is retired for its wins.
+      Folded Q7 from 102 Intermediate piecing into 103 Master piecing.
+      Folded Q4 from 102 Intermediate piecing into 103 Master piecing.
+      3 placed, 1 of them moved, 2 turned away.
+      """
+  })
+}
+
+test "two classes fold into one" with scenarios {
+  with_folding_example(() => {
+    rules = with_fold(with_open_piecing(wider_rules()), intermediate, open_piecing)
+    write_file("fair/rules.json", with_fold(rules, master, open_piecing))
+    rows = ["Q5,103 Master piecing", "Q4,102 Intermediate piecing", "Q3,104 Open piecing"]
+    expect lineup_of(rows, four_more_quilts) == """
+      101 Beginner piecing: 0 entrants
+      102 Intermediate piecing: 0 entrants
+      103 Master piecing: 0 entrants
+      201 Beginner stitching: 0 entrants
+      202 Amateur stitching: 0 entrants
+      203 Professional stitching: 0 entrants
+      104 Open piecing: 3 entrants
+        Q5, Rose
+          If it wins: Nobody moves up. The quilt has 2 wins left.
+        Q4, Two Sisters
+          If it wins: Ann Lee moves up from Intermediate to Advanced. Bea Cho moves up from Beginner to Intermediate. The quilt has 1 win left.
+        Q3, Log Cabin
+          If it wins: Nobody moves up. The quilt has 1 win left.
+
+      Folded Q5 from 103 Master piecing into 104 Open piecing.
+      Folded Q4 from 102 Intermediate piecing into 104 Open piecing.
+      3 placed, 0 of them moved, 0 turned away.
+
+      """
+  })
+}
+
+test "a row that fits both a class and the one that it folds into has to choose" with scenarios {
+  with_folding_example(() => {
+    expect ending_of(lineup_of(["Q4,101 Beginner piecing"])) == """
+      Line 2: turned away: Q4 has to choose among 102 Intermediate piecing; 103 Master piecing.
+      0 placed, 0 of them moved, 1 turned away.
+      """
+  })
+}
