@@ -16,9 +16,13 @@ pub type Steps = List<Step> where it.size <= 3
 // A class that may be open to several divisions.
 pub data MixedClass { skill: Skill, open_to: Few, also_open_to: [Bool; 4] }
 
+// Its two numbers choose a class, and one of those that it could fold into.
+pub data Fold { class: u8, into: u8 }
+
 pub data Policy {
   steps: Steps,
   mixed_classes: List<MixedClass>,
+  folds: List<Fold>,
   winning_places: Small,
   min_entrants: Small,
   retire_after_wins: Small,
@@ -63,7 +67,23 @@ pub fn Policy.classes(self) -> List<Class> {
     classes.push(Class { name: "mixed {n}", skill: mixed.skill, divisions })
   }
 
+  for fold in @folds { add_fold(edit classes, fold) }
   classes
+}
+
+// Leaves out a fold that a ledger would refuse.
+fn add_fold(edit classes: List<Class>, fold: Fold) {
+  at = Int(fold.class) % classes.size
+  thin = classes[at]
+  targets = classes.filter(class => {
+    class.name != thin.name
+      and class.skill == thin.skill
+      and class.fold_into is none
+      and thin.divisions.all(division => class.divisions.has(division))
+  })
+
+  if targets.is_empty() or classes.any(class => class.fold_into == thin.name) { return }
+  classes[at].fold_into = targets[Int(fold.into) % targets.size].name
 }
 
 pub fn Piece.work_of(self, person: Int, skill: Skill) -> Work { @work[Int(skill) * 3 + person] }

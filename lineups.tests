@@ -1,6 +1,6 @@
 // Checks the rules that must always hold of a lineup, on generated histories and lists of entries.
 import ./contests { Award }
-import ./histories { Form, History, fair_year }
+import ./histories { Form, History, Policy, fair_year }
 import ./names { key_of }
 import ./quilters
 import ./quilts { Role }
@@ -67,6 +67,24 @@ test "recording any entrant's win, at its class's size, changes just what the li
       }
     }
   }
+}
+
+// Returns each row's outcome, in terms that don't depend on the classes' folds.
+fn before_folding(lineup: Lineup) -> List<Text> {
+  lineup.decisions.map(decision => match decision.outcome {
+    :placed(placement) => "{placement.id} in {placement.before_folding().name}"
+    :turned_away(reason) => "{reason}"
+  })
+}
+
+test "the rows are decided as they are with no fold_into, and then nothing is folded" (
+  drawn: History,
+  forms: [Form],
+) {
+  (_, _, lineup) = lined_up(drawn, forms)
+  (_, _, plain) = lined_up(History { ..drawn, policy: Policy { ..drawn.policy, folds: [] } }, forms)
+  expect before_folding(lineup) == before_folding(plain)
+  expect plain.decisions.all(decision => decision.placement()?.folded_from is none)
 }
 
 test "the last row can make the first one's win count, and each forecast is for that win alone" {

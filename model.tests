@@ -290,6 +290,10 @@ fn model_quilt(history: History, cell: Str) -> Int {
   fail TurnedAway { reason: "several quilts have been called {cell}, so give an id: {listed}" }
 }
 
+fn model_class(history: History, name: Str) -> Class {
+  history.policy.classes().first_where(class => class.name == name) else panic("it's in the rules")
+}
+
 // Returns the quilt and the class that the row asks for.
 fn model_request(history: History, quilt: Str, class: Str) -> Seat {
   if quilt == "" or class == "" { fail TurnedAway { reason: "the quilt or class is blank" } }
@@ -328,9 +332,24 @@ fn model_place(history: History, edit seats: List<Seat>, quilt: Str, class: Str)
     return none
   }
 
-  seats.push(Seat { id, class: Class { ..asked.class, name: open[0] } })
+  seats.push(Seat { id, class: model_class(history, open[0]) })
   why = model_advice(history, id, skill)[0].trim_prefix("In {skill.name} ")
   "moved {id} from {asked.class.name} to {open[0]}: {why}"
+}
+
+// Folds the thin classes' seats, and returns a line about each.
+fn model_fold(history: History, edit seats: List<Seat>) -> List<Text> {
+  before = copy seats
+  var lines = List<Text>()
+  for edit seat in seats {
+    into = copy (seat.class.fold_into else continue)
+    size = before.count(other => other.class.name == seat.class.name)
+    if size >= history.policy.min_entrants { continue }
+    lines.push("Folded {seat.id} from {seat.class.name} into {into}.")
+    seat.class = model_class(history, into)
+  }
+
+  lines
 }
 
 // Every quilt is called Star, so a maker in common is enough for a warning.
@@ -372,6 +391,7 @@ fn model_lineup(history: History, forms: [Form]) -> List<Text> {
     }
   }
 
+  remarks.append(model_fold(history, edit seats))
   var lines = List<Text>()
   for class in history.policy.classes() {
     here = seats.filter(seat => seat.class.name == class.name)
