@@ -101,3 +101,21 @@ echo year,fair,class,skill,entrants,place,quilt > ribbons.csv
 "$PROGRAM" . lineup > out
 expect_lines 5000 'Check that Zoë 9[0-9]* is new'
 expect_lines 5000 'Check that'
+
+# Each entrant asks for a class of its own, and all 5,000 fold into one.
+awk 'BEGIN {
+  print "{ \"year\": 2027, \"divisions\": [{ \"name\": \"Beginner\" }], \"classes\": ["
+  rest = "\"skill\": \"piecing\", \"divisions\": [\"Beginner\"]"
+  for (i = 0; i < 5000; i++) printf "{ \"name\": \"C%d\", %s, \"fold_into\": \"Open\" },\n", i, rest
+  printf "{ \"name\": \"Open\", %s }], \"winning_places\": 1, \"min_entrants\": 3,\n", rest
+  print "\"retire_after_wins\": 4, \"thin_wins_retire\": true, \"max_age\": 50 }"
+}' > rules.json
+awk 'BEGIN {
+  print "quilt,class"
+  for (i = 0; i < 5000; i++) printf "Q%d,C%d\n", i, i
+}' > entries.csv
+"$PROGRAM" . lineup > out
+expect_lines 5000 '^C[0-9]*: 0 entrants$'
+expect_lines 1 '^Open: 5000 entrants$'
+expect_lines 5000 '^Folded Q\([0-9]*\) from C\1 into Open.$'
+expect_lines 1 '^5000 placed, 0 of them moved, 0 turned away.$'

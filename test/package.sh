@@ -37,6 +37,16 @@ fn main() {
   }
 
   Console.print("{lineup.rosters[0].entrants[0].if_it_wins.eligibility}")
+
+  folding_json = rules_json
+    .replace(`["Advanced", "Professional"]`, `["Intermediate", "Advanced", "Professional"]`)
+    .replace(`["Intermediate"]`, `["Intermediate"], "fold_into": "103 Master piecing"`)
+  requests = quilters.load_entries("quilt,class\nQ3,101 Beginner piecing\nQ4,102 Intermediate piecing")
+  for decision in line_up(quilters.load(folding_json, quilts_csv, ribbons_csv), requests).decisions {
+    if decision.outcome is :placed(placement) and placement.folded_from is some(thin) {
+      Console.print("{placement.id} from {thin.name} into {placement.class.name}")
+    }
+  }
 }
 END
 
@@ -49,4 +59,5 @@ Q4 in 102 Intermediate piecing
 Q1 won_too_much
 Q4 in 201 Beginner stitching
 1 win left, through 2030
+Q4 from 102 Intermediate piecing into 103 Master piecing
 END
