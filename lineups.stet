@@ -3,7 +3,7 @@ pub module
 
 import ./catalog { Catalog }
 import ./entries { Entry }
-import ./folds { with_folds }
+import ./folds { is_after_folding, stays_open, with_folds }
 import ./forecasts { Forecast, forecast }
 import ./ledger { Ledger }
 import ./placements { Decision, Request, decide, has_entered, none_enters_twice }
@@ -45,11 +45,30 @@ pub fn line_up(ledger: Ledger, requests: [Request]) -> Lineup {
 
   claim none_enters_twice(result.decisions)
 
-  // A row that's in order gets the class that it asked for, unless an earlier one took its turn.
+  // A row that's in order gets the class that it asked for, or is folded from it, unless an earlier
+  // one took its turn.
   claim every at, decision in result.decisions {
     if requests[at].as_asked(ledger) is some(due) {
       decision.places(due.id, due.class)
+        or decision.folds(due.id, due.class)
         or has_entered(result.decisions[..at], due.id, due.class.skill)
+    }
+  }
+
+  // The rows are decided first. Folding then changes only the class of a thin class's entrants.
+  spec unfolded = decide(Catalog(ledger), requests)
+  claim every at, decision in result.decisions {
+    is_after_folding(decision, unfolded[at], ledger.rules, unfolded)
+  }
+
+  claim if every class in ledger.rules.classes { class.fold_into is none } {
+    result.decisions == unfolded
+  }
+
+  // Nobody is left without a contest in a class that could have been folded.
+  claim every roster in result.rosters {
+    if roster.class.fold_into is not none {
+      roster.entrants.is_empty() or roster.entrants.size >= ledger.rules.min_entrants
     }
   }
 
@@ -83,7 +102,18 @@ pub fn line_up(ledger: Ledger, requests: [Request]) -> Lineup {
   }
 
   catalog = Catalog(ledger)
-  decisions = with_folds(ledger.rules, decide(catalog, requests))
+  placed = decide(catalog, requests)
+  decisions = with_folds(ledger.rules, placed)
+  prove every at, decision in decisions {
+    if decision.outcome is :placed(placement) {
+      if Entry(ledger, placement.id) returns entry {
+        entry.open_classes(placement.class.skill).has(placement.class)
+      }
+    }
+  } by {
+    stays_open(ledger, decision, placed[at])
+  }
+
   prove every at, decision in decisions {
     if decision.outcome is :placed(placement) { placement.answers(requests[at], catalog.ledger) }
   }

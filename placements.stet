@@ -81,6 +81,12 @@ internal fn decide(catalog: Catalog, requests: [Request]) -> List<Decision> {
     }
   }
 
+  claim every decision in result {
+    if decision.outcome is :placed(placement) {
+      catalog.ledger.rules.classes.has(placement.class) and placement.folded_from is none
+    }
+  }
+
   claim none_enters_twice(result)
   claim every at, decision in result {
     if requests[at].as_asked(catalog.ledger) is some(due) {
@@ -139,6 +145,7 @@ fn place(catalog: Catalog, class_keys: [NameKey], entered: Entered, request: Req
     Entry(catalog.ledger, result.id).open_classes(result.class.skill).has(result.class)
   }
 
+  claim if succeeds { classes.has(result.class) and result.folded_from is none }
   claim if succeeds { not entered.has((result.id, result.class.skill)) }
   claim if request.as_asked(catalog.ledger) is some(due) {
     entered.has((due.id, due.class.skill)) or (succeeds and result == due)
@@ -210,6 +217,10 @@ pub spec fn none_enters_twice(decisions: [Decision]) -> Bool {
 
 pub spec fn Decision.places(self, id: Str, class: Class) -> Bool {
   @outcome is :placed(placement) and placement.id == id and placement.class == class
+}
+
+pub spec fn Decision.folds(self, id: Str, thin: Class) -> Bool {
+  @outcome is :placed(placement) and placement.id == id and placement.folded_from == thin
 }
 
 pub spec fn has_entered(decisions: [Decision], id: Str, skill: Skill) -> Bool {

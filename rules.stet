@@ -43,6 +43,9 @@ pub data Ribbon { skill: Skill, place: Positive, entrants: Positive }
 pub data Credit { wins: Count = 0, thin_wins: Count = 0, is_paid: Bool = false }
 
 pub fn Rules.class_called(self, name: Str) -> read Class? {
+  claim (result is none) == every class in @classes { class.name != name }
+  claim if result is some(found) { found.name == name and @classes.has(found) }
+
   @classes.first_where(class => class.name == name)
 }
 
@@ -155,10 +158,11 @@ pub spec fn Rules.is_valid(self) -> Bool {
   }
 }
 
-// It names a class in the same skill that doesn't fold, and is open to all who may enter this one.
+// It names another class in its skill, which doesn't fold, and is open to all who may enter this.
 spec fn Rules.can_follow_fold(self, class: Class) -> Bool {
   if class.fold_into is some(name) {
     @class_called(name) is some(into)
+      and into.name != class.name
       and into.skill == class.skill
       and into.fold_into is none
       and every division in class.divisions { into.divisions.has(division) }
