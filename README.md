@@ -51,6 +51,22 @@ lists each class's entrants, and what a win would change at the class's final si
     Line 4: turned away: Q1 is retired for its wins.
     3 placed, 1 of them moved, 1 turned away.
 
+To judge a thin class along with another, give it a `fold_into` in rules.json:
+
+    { "name": "102 Intermediate piecing", "skill": "piecing", "divisions": ["Intermediate"],
+      "fold_into": "103 Master piecing" },
+    { "name": "103 Master piecing", "skill": "piecing",
+      "divisions": ["Intermediate", "Advanced", "Professional"] },
+
+If 102 is thin once all the rows are placed, its entrants go into 103, even if that's still thin.
+The counts and forecasts are for the classes after folding. A fold isn't a move, and each folded
+quilt gets a line above the totals:
+
+    Folded Q4 from 102 Intermediate piecing into 103 Master piecing.
+
+103 has to list Intermediate here, so that no quilt is folded into a class that isn't open to it.
+An Intermediate quilt may then ask for either class. If it asks for neither, it has to choose.
+
 Each entrant gets `entry`'s warnings. If it has no ribbon yet, it also gets one for each maker of
 the judged work who is on no other quilt, since that may be a misspelling. A misspelling that's
 repeated on two quilts is missed.
@@ -69,7 +85,7 @@ Start from a copy of example/. The files are UTF-8.
 |-|-|
 | `year` | The year of the fair that's being entered |
 | `divisions` | Lowest first. Everyone starts in the first. Each later one is reached by a lifetime total of `wins` in a skill, by `paid_work` in it, or by either. A quilter is in the highest that they reach, so none that takes paid work may be above one for paid work alone |
-| `classes` | Each has a `name`, the `skill` that it judges (`piecing` or `stitching`) and the `divisions` that may enter |
+| `classes` | Each has a `name`, the `skill` that it judges (`piecing` or `stitching`) and the `divisions` that may enter. It may have a `fold_into`, which is the exact name of another class in that skill. That class has to list all of this one's divisions, and can't have a `fold_into` itself |
 | `winning_places` | 1 if only first place is a win, 2 if second is too, and so on |
 | `min_entrants` | A class with fewer is thin, and a win in it doesn't count toward a promotion |
 | `retire_after_wins` | A quilt retires when it has this many wins, in both skills together |
@@ -114,7 +130,9 @@ and prints nothing. `quilters.load` makes a `Ledger` from the text of the three 
 
 `lineups.line_up(ledger, requests)` takes the rows from `quilters.load_entries`, or `Request`s of
 your own. Its `decisions` have each row's `Placement` or `Reason`, and its `rosters` have each
-class's entrants, with their warnings and forecasts. `lineup_report.describe` makes the report.
+class's entrants, with their warnings and forecasts. Both are as they stand after folding. If a
+quilt was folded, its `Placement`'s `folded_from` is the class that it left. Otherwise that's none.
+`lineup_report.describe` makes the report.
 
 ## What's proved
 These hold of the library's calls, for any rules and any history.
@@ -122,8 +140,9 @@ These hold of the library's calls, for any rules and any history.
 **What goes on record**
 - A ledger starts empty, with the rules that it's given. It refuses them just if two divisions or
   two classes share a name, a class lists no division or an unknown one, the first division asks for
-  something, a later one asks neither for more wins than those before it nor for paid work alone, or
-  one that takes paid work is above one for paid work alone.
+  something, a later one asks neither for more wins than those before it nor for paid work alone, one
+  that takes paid work is above one for paid work alone, or a `fold_into` isn't as the table above
+  says.
 - Under rules that it accepts, each division can be reached: it holds an unpaid quilter with just its
   number of wins or, if it's for paid work alone, a paid one with no wins.
 - `add_quilt` accepts a quilt just if its id is new, it was finished by the rules' year, it has a
@@ -161,11 +180,15 @@ These hold of the library's calls, for any rules and any history.
 
 **A lineup**
 - Each row gets one decision. If it's placed, the quilt has the id or has had the name that the row
-  gave, and the class is open to it, in the skill that the row asked for. No quilt is placed twice
-  in a skill.
+  gave, and the class is open to it, in the skill that the row asked for, even after folding. No
+  quilt is placed twice in a skill.
 - A row that gives a quilt's id and the exact name of a class that's open to it, neither of them
-  blank, gets that class, unless an earlier row placed the quilt in that skill.
-- Each class lists the quilts that were placed in it, once each, and no others.
+  blank, gets that class or is folded from it, unless an earlier row placed the quilt in that skill.
+- A quilt is folded just if its row was placed in a class that has a `fold_into` and too few
+  entrants. It's then in the class of that name, and `folded_from` is the one that it left. Folding
+  changes no other decision, so it loses no entrant, and does nothing if no class has a `fold_into`.
+- A class with a `fold_into` ends up empty or with enough entrants.
+- Each class lists the quilts that are in it after folding, once each, and no others.
 - Each entrant's forecast is the one for a first place in a class of that size. So, as above, it's
   what recording that win would bring about.
 
@@ -184,14 +207,16 @@ character that Unicode has.
 
 Of a lineup, it's only tested that a row finds its quilt by name just as `entry` does, that a class
 is found by a loose spelling, and that a row that could be moved is. So are the reason for turning
-a row away, the entrants' order, both kinds of warning, and which classes are called thin.
+a row away, the entrants' order, both kinds of warning, which classes are called thin, and that a
+fold isn't counted as a move.
 
 Generated histories are compared with a slow model, from the files' text to the printed tables,
 advice and lineup. They have up to three quilters and four divisions, with shared and paid work,
-ties, thin classes, classes for several divisions, and renamed, new and old quilts. The warnings
-have a model of their own, and generated lists of makers go through every column and option. A
-script runs each command on 100,000 quilts, 300,000 ribbons and 5,000 entries, which takes under a
-second and about 250 MB. Another adds the library to a new project and calls it.
+ties, thin classes, folds, classes for several divisions, and renamed, new and old quilts. The
+warnings have a model of their own, and generated lists of makers go through every column and
+option. A script runs each command on 100,000 quilts, 300,000 ribbons and 5,000 entries, which takes
+about a second and 250 MB, and folds 5,000 classes into one, which takes two. Another adds the
+library to a new project and calls it.
 
 ## Limits
 - Nothing can tell that two spellings are one quilter. A name that isn't on record is a new
