@@ -135,80 +135,89 @@ quilt was folded, its `Placement`'s `folded_from` is the class that it left. Oth
 `lineup_report.describe` makes the report.
 
 ## What's proved
-These hold of the library's calls, for any rules and any history.
+These hold of the library's calls, for any rules and any history. Reading the files, matching names
+and printing are only tested.
 
 **What goes on record**
-- A ledger starts empty, with the rules that it's given. It refuses them just if two divisions or
-  two classes share a name, a class lists no division or an unknown one, the first division asks for
-  something, a later one asks neither for more wins than those before it nor for paid work alone, one
-  that takes paid work is above one for paid work alone, or a `fold_into` isn't as the table above
-  says.
-- Under rules that it accepts, each division can be reached: it holds an unpaid quilter with just its
-  number of wins or, if it's for paid work alone, a paid one with no wins.
+- A ledger starts empty, with the rules that it's given. It refuses rules for these mistakes, and
+  for no others:
+  - Two divisions, or two classes, have exactly the same name.
+  - The first division asks for wins or paid work.
+  - A later one asks for nothing, or for no more wins than an earlier one.
+  - A division that takes paid work is above one for paid work alone.
+  - A class lists no division, or an unknown one.
+  - A `fold_into` doesn't name another class in the same skill, which lists all of this one's
+    divisions and has no `fold_into` itself.
+- Under rules that it accepts, some quilter could reach each division.
 - `add_quilt` accepts a quilt just if its id is new, it was finished by the rules' year, it has a
   maker, and no id or name is blank. The record then has that id, name and year, and exactly the
   described makers, with their skills and paid work. No other quilt is changed.
-- `add_award` accepts a ribbon just if its quilt is on record, somebody did the judged work, its
-  year is from the quilt's to the fair's, its fair and class are named, its place is within the
-  class, and it fits the earlier ribbons of that class as NOTES.md says. A quilt's ribbons are
-  exactly those that were accepted for it, and never two from one class.
+- `add_award` accepts a ribbon just if all of these hold:
+  - Its quilt is on record, and somebody did the judged work.
+  - Its year isn't before the quilt was finished, or after the rules' year.
+  - Its fair and class are named, and its place is within the number of entrants.
+  - Any earlier ribbons in that class, at that fair in that year, are for other quilts, agree on the
+    skill and the number of entrants, and are fewer than the entrants.
+- A quilt's ribbons are exactly those that were accepted for it.
 - `rename` accepts any name that isn't blank, for any quilt on record. That quilt takes the name and
   keeps its former ones. No other quilt changes, nor any ribbon, maker, year or credit.
 - A call that's refused changes nothing.
 
 **What follows from the record**
 - A ribbon from a class with too few entrants changes nobody's division.
-- A quilter's wins in a skill are exactly the contested wins in that skill of the quilts on which
-  they did that work. They count as paid in it just if they were paid for it on some quilt. Their
-  division is the highest that those reach, and `wins_to_move_up` is the fewest that would raise it.
-- A quilt's level in a skill is that of its most advanced maker in that skill, and `most_advanced`
-  lists just the makers at that level, once each. Unless it's retired, it's offered exactly the
-  classes in that skill that list that division. So it's never offered a class that's for beginners
-  alone if someone more advanced did that work.
+- A quilter's wins in a skill are exactly those that their own work in it took, outside thin
+  classes. They count as paid in a skill just if they were paid for it on some quilt.
+- A quilter is in the highest division that their wins and paid work reach. `wins_to_move_up` is the
+  fewest further wins that would move them up.
+- A quilt enters each skill in the division of its most advanced maker in that skill.
+  `most_advanced` lists just its makers in that skill and division, once each.
+- Unless it's retired, a quilt is offered exactly the classes in a skill that list its division. So
+  it's never offered a class for beginners alone if someone more advanced did that work.
 - A quilt is retired just when it has reached the limit on wins or passed the limit on age, and it's
   then offered no class. Until then, its wins left and its last year are what those limits leave.
 - `find_id` finds a quilt by its id. It also finds it by each name that it has had, unless that name
   is some quilt's id. If several quilts have had the name, it refuses and lists them all.
-- `lookalikes` lists every other quilt that has a maker in common with this one and has ever had one
-  of its names, past or present. It lists one that shares no name or id with it only if their makers
-  and year are the same.
-- The warnings for the table of quilts have a line for every quilt with wins left that shares a
-  maker and a name or id with another.
-- For any ribbon that could be recorded, a forecast's promotions and eligibility are just what
-  recording it would bring about, and each promotion has the name of the maker who would move up.
-  Among wins in a skill, all that matters is whether the class is thin.
+- `lookalikes` lists every other quilt that shares both a maker and a name, past or present, with
+  this one. Whatever it lists shares a name or an id with this one, or has the same makers and year.
+- Each quilt with wins left that shares a maker, and a name or an id, with another is picked for a
+  warning below the table of quilts.
+- For any ribbon that could be recorded, a forecast says just what recording it would change: who
+  moves up, from and to which division, and the quilt's eligibility. A win's forecast depends on
+  whether its class is thin, but not otherwise on its place or the class's size.
 
 **A lineup**
 - Each row gets one decision. If it's placed, the quilt has the id or has had the name that the row
   gave, and the class is open to it, in the skill that the row asked for, even after folding. No
   quilt is placed twice in a skill.
-- A row that gives a quilt's id and the exact name of a class that's open to it, neither of them
-  blank, gets that class or is folded from it, unless an earlier row placed the quilt in that skill.
-- A quilt is folded just if its row was placed in a class that has a `fold_into` and too few
-  entrants. It's then in the class of that name, and `folded_from` is the one that it left. Folding
-  changes no other decision, so it loses no entrant, and does nothing if no class has a `fold_into`.
+- A row that gives a quilt's id and the exact name of a class that's open to it gets that class,
+  before any folding, unless a cell is blank or an earlier row placed the quilt in that skill.
+- A quilt is folded just if its row was placed in a thin class that has a `fold_into`. It goes into
+  the class named, and `folded_from` is the one that it left.
+- Folding loses no entrant and changes no other decision. Without a `fold_into`, nothing is folded.
 - A class with a `fold_into` ends up empty or with enough entrants.
 - Each class lists the quilts that are in it after folding, once each, and no others.
-- Each entrant's forecast is the one for a first place in a class of that size. So, as above, it's
-  what recording that win would bring about.
+- Each entrant's forecast is what recording a first place in a class of that final size would
+  change, if no other ribbon were recorded first.
 
 **Where the proofs stop.** They begin at the calls above and end at the values that those return.
-They take `key_of` and `is_blank` at their word on which names match and which are blank. They say
+They don't say which spellings count as one name, or as blank. Nor can they catch a misspelling,
+which can make a new beginner, or let a ribbon count twice under two names for its fair. They say
 whether a record is refused, but not which reason is given. They're about calls that finish, so they
 don't rule out a panic: indexes and arithmetic that the compiler can't prove safe are checked at run
 time.
 
 ## What's only tested
-Reading the files and the command line, and so turning rows and options into those calls. Also
-matching names, the reason for a refusal, refusing joined makers, the rest of what `lookalikes`
-lists, which quilt a warning below the table names and that no other quilt gets one, the "Thin wins"
-column, the exit codes and all that's printed. Names are tried with every space, dash and unseen
-character that Unicode has.
-
-Of a lineup, it's only tested that a row finds its quilt by name just as `entry` does, that a class
-is found by a loose spelling, and that a row that could be moved is. So are the reason for turning
-a row away, the entrants' order, both kinds of warning, which classes are called thin, and that a
-fold isn't counted as a move.
+- Reading the files and the command line, and refusing joined makers.
+- Matching names, which is tried with every space, dash and unseen character that Unicode has.
+- That `lookalikes` lists a quilt for the same makers and year alone, or for an id used as a name,
+  and that it lists none without a maker in common.
+- Which other quilt a warning below the table names, and that no needless one is given there.
+- The reason for a refusal, the "Thin wins" column, the exit codes and all that's printed.
+- What becomes of a lineup's row that gives a quilt's name, spells its class loosely or asks for a
+  class that isn't open: whether it's placed, moved or turned away, and why. If it's placed, the
+  proved rules above still hold.
+- A lineup's warnings, the entrants' order, which classes are called thin, and that a fold isn't
+  counted as a move.
 
 Generated histories are compared with a slow model, from the files' text to the printed tables,
 advice and lineup. They have up to three quilters and four divisions, with shared and paid work,
