@@ -64,3 +64,68 @@ first six give no warning.
 11. **A record can't be a link to a file outside its folder,** as when several years share one
     ribbons.csv. The command says `access is denied`, after advice on editing package.stet. A link
     to the whole folder works.
+
+## 2027-01-09, a second review, of 84402b5
+Three small bugs were found, all in reading or printing text. None was found in the rules. The code
+is as it was for the review above, so that review's findings stand and aren't repeated. The inputs
+below start from example/.
+
+### What was tried
+- The four commands that the first review's model left out: `standings`, `quilts`, `entry` and
+  `new-entry`. On 1,500 generated histories, with up to seven divisions and seven quilters, shuffled
+  columns and notes that span lines, all 6,000 reports matched a separate model, spacing aside.
+- Files with zeroed blocks, placeholders for makers, odd numbers, mistakes in rules.json, names in
+  other alphabets and with pasted marks, wrong command lines, and rules that change between years.
+- A million empty rows, 16,384 columns, and 100,000 quilts of 13 makers each, all entered in 500
+  classes, most with a `fold_into`. The slowest run was that lineup, at about four seconds.
+- README.md's sample from another project, a copied ledger, and renaming a quilt back.
+
+### Bugs
+1. **Rows that a crash has zeroed can be lost without warning.** Overwrite 104 bytes of ribbons.csv
+   with zeros, from inside line 4's fair to inside line 6's:
+
+       dd if=/dev/zero of=ribbons.csv bs=1 seek=152 count=104 conv=notrunc
+
+   - Right answer: exit with 1, naming ribbons.csv. NOTES.md says that a bad row stops the run, and
+     zeros on a line of their own are refused, as the test "rows that a crash has zeroed aren't an
+     empty row" requires. Unseen characters in a name are ignored, but these stand for lost rows.
+   - What happened: `standings` exits with 0. Two of Q1's wins are gone, and Ann Lee is a Beginner
+     in piecing, with 1 win in place of 3.
+   - Zeros after the last id, with no line end before them, are accepted too. In a file of 10,000
+     ribbons, zeroing one block of 4,096 bytes gave wrong standings and exit code 0 for 27 of the
+     135 blocks tried. It takes a damaged file, so it should be rare.
+2. **A name with a dotless ı doesn't match its own capitals.** In quilts.csv, change each `Ann Lee`
+   to `Ayşe Yıldız`. Run `new-entry Rose --finished 2027 --pieced-by "AYŞE YILDIZ"`.
+   - Right answer: 102 Intermediate piecing. NOTES.md says that names match whatever their case. Its
+     exceptions are accents and the dot of an İ, and these two spellings differ in neither.
+   - What happened: she's a new quilter, and is offered 101 Beginner piecing, with no warning.
+     `Strauß` and `STRAUSS` do match.
+3. **An unseen direction mark is printed as �.** In Q4's row of quilts.csv, put U+200E, as comes
+   along with a pasted name, after `Q4`, `Two Sisters` and `Ann Lee`.
+   - Right answer: the names as they look. NOTES.md says that unseen characters are ignored, and
+     `quilts` prints this row cleanly.
+   - What happened: `entry Q4` prints `Two Sisters�` and `Ann Lee� moves up`, and `lineup` prints
+     `Q4�, Two Sisters` and `the division of Ann Lee�`. The answers are otherwise right.
+
+### For the owner to decide
+Each of these was seen, and is documented or could be what you want. None is refused.
+
+1. **A placeholder is a quilter.** `same`, `self`, `unknown`, `none` and `-` are all taken for names.
+   - `Q5,Rose,,2027,Dot Meyer,same,,` is offered 201 Beginner stitching, though Dot Meyer is a
+     Professional. So is a quilt stitched by `Ann Lee (paid)`.
+   - Once two unrelated quilts stitched by `unknown` have won, a third enters as Intermediate.
+   - `--stitched-by "Bea Cho" --paid-stitcher no` enters as Professional, `the division of no`.
+   - With `-` for each empty former name and stitcher, every quilt is a lookalike of every other.
+     300 entries against 3,000 quilts print 70 MB.
+2. **This year's rules judge all past ribbons again.** Lowering `min_entrants` to 2 makes Bea Cho
+   Intermediate in stitching, for two wins that were thin when she took them. Raising it to 12 sends
+   Ann Lee back to Beginner. With 7, and `thin_wins_retire` false, the retired Q1 may enter again.
+   Should a ribbon be judged by the rules of its own year?
+3. **Spacing beside a mark makes a new beginner.** `A.B. Lee` isn't `A. B. Lee`, and `Ann Lee - Day`
+   isn't `Ann Lee-Day`. Nor does the wide `Ａｎｎ Ｌｅｅ` match `Ann Lee`. NOTES.md says that spacing
+   doesn't matter, and its only exception is `De Vries`.
+4. **A folded quilt's win counts twice if it's recorded under both classes.** Add Q4's first place
+   at the 2026 State Fair as both `102 Intermediate piecing`, of 1, and `103 Master piecing`, of 3.
+   Q4 retires a win early. `lineup` allows a quilt one class in a skill, but ribbons.csv allows more.
+5. **A quilter can move up by beating only herself.** Three quilts pieced by Bea Cho alone make 101
+   contested, and a win for any of them makes her Intermediate. Should entrants be counted by maker?
