@@ -276,6 +276,46 @@ test "a quilt's names may hold a join, and a maker's may hold the letters of one
   })
 }
 
+fn stand_in(name: Str) -> Text {
+  "{name} isn't a maker's name, so write the maker's own name, or leave it out"
+}
+
+test "a stand-in for a maker stops every command, until her name is written" with scenarios {
+  with_example(() => {
+    for (cell, name) in [
+      ("same", "same"),
+      ("SELF", "SELF"),
+      ("Unknown", "Unknown"),
+      ("-", "-"),
+      ("?", "?"),
+      ("Bea Cho; me", "me"),
+    ] {
+      write_file("fair/quilts.csv", example_quilts + "Q5,Rose,,2027,Dot Meyer,{cell},,\n")
+      for command in commands {
+        expect run_command("fair {command}") == refused(1, "quilts.csv: line 6: " + stand_in(name))
+      }
+    }
+
+    write_file("fair/quilts.csv", example_quilts + "Q5,Rose,,2027,Dot Meyer,Dot Meyer,,\n")
+    expect run_command("fair entry Q5").stdout.contains("  Open: 203 Professional stitching\n")
+  })
+}
+
+test "new-entry doesn't make a Professional called no" with scenarios {
+  with_example(() => {
+    command = "fair new-entry Rose --finished 2027 --stitched-by 'Bea Cho' --paid-stitcher no"
+    expect run_command(command) == refused(1, stand_in("no"))
+  })
+}
+
+test "a quilt may be called Unknown, and a maker's name may hold a stand-in" with scenarios {
+  with_example(() => {
+    name = each("Sam Self", "No Mi", "王芳", "1042")
+    result = run_command("fair new-entry Unknown --finished 2027 --pieced-by '{name}'")
+    expect result.exit_code == 0 and result.stdout.contains("  Open: 101 Beginner piecing\n")
+  })
+}
+
 // What a clerk might type in a list of makers, and how a judge would read it.
 table Typed  | typed: Str  | reads_as: Str {
   name       | "Sy"        | "sy"
