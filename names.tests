@@ -49,3 +49,16 @@ test "a name is blank just if nothing in it can be seen, and then nothing is lef
     expect is_blank(name) == (key_of(name) == key_of(""))
   }
 }
+
+test "a maker's name needs a letter or a digit that can be seen, of any alphabet" {
+  var enough = Set.of(chars_with("L") + chars_with("N"))
+
+  // Unicode calls these three letters, but they're styles of apostrophe.
+  for char in unseen_chars() + ['ʼ', 'ʻ', 'ʹ'] { _ = enough.swap_remove(char) }
+  for category in ["L", "N", "M", "P", "S", "Cf"] {
+    for char in chars_with(category) {
+      makers = maker_names_in("?{char}") catch _ { List<Text>() }
+      expect (makers == ["?{char}"]) == enough.has(char)
+    }
+  }
+}

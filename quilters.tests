@@ -2,7 +2,8 @@ import unicode
 import ./quilts { Quilt }
 import ./rules { Credit }
 import ./samples {
-  example_entries, example_quilts, example_ribbons, example_rules, piecing, stitching,
+  example_entries, example_quilts, example_ribbons, example_rules, made_by, piecer, piecing,
+  stitching,
 }
 
 fn problem(
@@ -214,4 +215,14 @@ test "a malformed list of entries is refused" {
   expect problem(entries: "quilt,class\nQ3,101\n{each("Q4", "Rose, Red,101")}\n")
     == "entries.csv: a row has a different number of cells than the header, on line 3"
   expect load_entries("quilt,class\n").is_empty()
+}
+
+test "a quilt's names may be stand-ins, and so may a maker who is passed singly" {
+  name = each("Unknown", "same", "?")
+  quilts = example_quilts + "{name},{name},{name},2026,Eve,,,\n"
+  var ledger = load(example_rules, quilts, example_ribbons)
+  expect ledger.quilt(name).name == name and ledger.quilt(name).former_names == [name]
+
+  ledger.add_quilt(made_by([piecer(name)], id: "Q6"))
+  expect ledger.quilt("Q6").makers.has(piecing(name))
 }

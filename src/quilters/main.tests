@@ -328,6 +328,9 @@ table Typed  | typed: Str  | reads_as: Str {
   plus       | "+"         | "+"
   slash      | "/"         | "/"
   hyphen     | "-"         | "-"
+  query      | "?"         | "?"
+  digit      | "7"         | "7"
+  stand_in   | "No"        | "no"
   space      | " "         | " "
   hard_space | "\u{a0}"    | " "
   unseen     | "\u{200b}"  | ""
@@ -355,18 +358,39 @@ fn exit_codes_with(list: Str) -> List<Int> {
   codes
 }
 
-test "wherever makers are listed, they're refused just if a name reads as joined" (list: TypedList)
-    with scenarios {
+const stand_ins: [Str] = ["same", "self", "me", "ditto", "unknown", "none", "yes", "no"]
+
+fn reads_as_one_maker(name: Str) -> Bool {
+  is_joined = name.split(' ').has("and") or [",", "&", "+", "/"].any(mark => name.contains(mark))
+  is_somebody =
+    name.bytes.any(byte => byte.is_letter() or byte.is_digit()) and not stand_ins.has(name.trim())
+  is_somebody and not is_joined
+}
+
+test "wherever makers are listed, they're accepted just if each name reads as one maker" (
+  list: TypedList,
+) with scenarios {
   with_example(() => {
-    is_joined = list
-      .map(part => part.reads_as)
-      .join("")
-      .split(';')
-      .any(
-        name => name.split(' ').has("and") or [",", "&", "+", "/"].any(mark => name.contains(mark))
-      )
+    names = list.map(part => part.reads_as).join("")
+    is_good = names.split(';').all(name => name.is_blank() or reads_as_one_maker(name))
     expect exit_codes_with(list.map(part => part.typed).join(""))
-      == List.filled(8, if is_joined { 1 } else { 0 })
+      == List.filled(8, if is_good { 0 } else { 1 })
+  })
+}
+
+test "wherever makers are listed, each stand-in is refused, however it's typed" with scenarios {
+  with_example(() => {
+    for word in stand_ins {
+      for list in [
+        copy word,
+        "Flo;\u{a0}{word.upper_ascii()} ;Gus",
+        "{word[..1]}\u{ad}{word[1..]}\u{200e}",
+      ] {
+        expect exit_codes_with(list) == List.filled(8, 1)
+      }
+
+      expect exit_codes_with("{word} Lee; Ann {word}; {word}a") == List.filled(8, 0)
+    }
   })
 }
 
