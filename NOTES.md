@@ -25,6 +25,7 @@
     change.
 13. Folding loses no entrant, and lists none twice in a skill.
 14. Rules with no `fold_into` fold nothing: each quilt stays where its row was placed.
+15. In a list of makers, none of the stand-ins that README.md names is ever read as a quilter.
 
 ## Other rules
 - Wins never lapse, the count doesn't restart after a promotion, and a win counts whichever
@@ -42,6 +43,8 @@
   beside it is refused, since it could be between two names or inside one.
 - `and` joins makers where spaces or the name's ends set it off, whatever its case and any unseen
   characters. The wide and small styles of the joining marks, such as `＆`, are refused too.
+- Any numeral, such as `Ⅳ`, counts as a digit in a maker's name. A joining mark with no letter or
+  digit, such as a lone `/`, is refused as a stand-in.
 - Someone who is listed twice for a skill on a quilt is one maker, and is paid if either says so.
 - A quilt that has won too much and is also too old is reported as having won too much.
 - A ribbon is refused if nobody is listed for the skill that it judged. A quilt that was finished

@@ -99,9 +99,13 @@ too.
 
 Separate makers with semicolons, in those four columns and in `new-entry`'s options. A maker's name
 is refused if it holds a comma, `&`, `+`, `/` or the word `and`, so write `Lee, Ann` or a guild's
-name without them. Other joins, such as `with`, and misspellings still make a new quilter, who is a
-beginner. Quilts' names, ids, fairs and classes may hold any of these, and so may a `Maker` that you
-pass to the library.
+name without them. A stand-in is refused too, so write the maker's own name, or leave it out. That's
+a name with no letter or digit of any alphabet, such as `-` or `?`, or one that matches `same`,
+`self`, `me`, `ditto`, `unknown`, `none`, `yes` or `no`.
+
+Other joins, such as `with`, other stand-ins, such as `myself` or `TBD`, and misspellings still make
+a new quilter, who is a beginner. Quilts' names, ids, fairs and classes may hold any of these, and
+so may a `Maker` that you pass to the library.
 
 **ribbons.csv** has a row for each ribbon: its `year`, `fair`, `class`, the `skill` that was judged,
 the number of `entrants`, the `place`, and the id of the `quilt`.
@@ -207,7 +211,7 @@ don't rule out a panic: indexes and arithmetic that the compiler can't prove saf
 time.
 
 ## What's only tested
-- Reading the files and the command line, and refusing joined makers.
+- Reading the files and the command line, and refusing joined makers and stand-ins.
 - Matching names, which is tried with every space, dash and unseen character that Unicode has.
 - That `lookalikes` lists a quilt for the same makers and year alone, or for an id used as a name,
   and that it lists none without a maker in common.

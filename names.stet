@@ -71,15 +71,37 @@ pub JoinedMakers is Shown {
   }
 }
 
+pub data StandIn { name: Text }
+
+pub StandIn is Shown {
+  fn text(self) -> Text {
+    "{@name} isn't a maker's name, so write the maker's own name, or leave it out"
+  }
+}
+
 // Splits a list of makers as `names_in` does. A name such as "Ann & Bea" may be two people or one
-// guild, and taking two for one would make a new beginner of them, so it's refused.
-pub fn maker_names_in(list: Str) -> List<Text> fails RunTogether | JoinedMakers {
+// guild, and taking two for one would make a new beginner of them, so it's refused. So is a
+// stand-in such as "same", which would become a quilter with a division of its own.
+pub fn maker_names_in(list: Str) -> List<Text> fails RunTogether | StandIn | JoinedMakers {
   names = names_in(list)
   for name in names {
+    if is_stand_in(name) { fail StandIn { name } }
     if join_in(name) is some(join) { fail JoinedMakers { name, join } }
   }
 
   names
+}
+
+fn is_stand_in(name: Str) -> Bool {
+  not name.chars.any(is_letter_or_digit)
+    or Text(key_of(name)) is "same" | "self" | "me" | "ditto" | "unknown" | "none" | "yes" | "no"
+}
+
+// Unicode counts a few apostrophes and unseen characters among its letters.
+fn is_letter_or_digit(char: Char) -> Bool {
+  if is_unseen(char) { return false }
+  unicode.is_letter(plain_mark(char))
+    or unicode.category(char) is :decimal_number | :letter_number | :other_number
 }
 
 fn join_in(name: Str) -> Text? {

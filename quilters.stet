@@ -140,8 +140,8 @@ fn add_quilt(edit ledger: Ledger, row: QuiltRow) {
   for title in titles[1..] { ledger.rename(row.id, title) }
 }
 
-// A paid name that isn't a maker's is refused. Otherwise a "yes" or a misspelling there would leave
-// a professional among the beginners.
+// A paid name that isn't a maker's is refused. Otherwise a "paid" or a misspelling there would
+// leave a professional among the beginners.
 fn makers_in(skill: Skill, makers_cell: Str, paid_cell: Str) -> List<Maker> {
   everyone = maker_names_in(makers_cell)
   paid_names = maker_names_in(paid_cell)

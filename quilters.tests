@@ -46,8 +46,10 @@ test "a mistake in the rules is reported" {
 test "a bad quilt is reported with its line" {
   expect problem(quilts: example_quilts + "q1,Fresh Start,,2026,Ann Lee,,,\n")
     == "quilts.csv: line 6: a quilt with the id q1 is already on record"
+  expect problem(quilts: example_quilts + "Q5,Rose,,2026,Ann Lee,Dot Meyer,,Dot Myer\n")
+    == "quilts.csv: line 6: Dot Myer was paid for the stitching, but isn't listed as doing it"
   expect problem(quilts: example_quilts + "Q5,Rose,,2026,Ann Lee,Dot Meyer,,yes\n")
-    == "quilts.csv: line 6: yes was paid for the stitching, but isn't listed as doing it"
+    == "quilts.csv: line 6: yes isn't a maker's name, so write the maker's own name, or leave it out"
   expect problem(quilts: example_quilts + "Q5,,Rose,2026,Ann Lee,,,\n")
     == "quilts.csv: line 6: a quilt's name can't be blank"
   expect problem(quilts: example_quilts + "Q5,Rose,,2026,;,,,\n")
