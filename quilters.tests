@@ -228,3 +228,91 @@ test "a quilt's names may be stand-ins, and so may a maker who is passed singly"
   ledger.add_quilt(made_by([piecer(name)], id: "Q6"))
   expect ledger.quilt("Q6").makers.has(piecing(name))
 }
+
+// The cells of one of the example's CSV files, with an extra column.
+fn cells_of(source: Source) -> List<List<Text>> {
+  file = [example_rules, example_quilts, example_ribbons, example_entries][Int(source)]
+  file.lines().map(line => "{line},notes".split(',').map(cell => copy cell))
+}
+
+fn problem_in(source: Source, rows: [List<Text>], ending: Str) -> Text? {
+  var files: List<Text> = [example_rules, example_quilts, example_ribbons, example_entries]
+  files[Int(source)] = "\u{feff}" + rows.map(row => row.join(",") + ending).join("")
+  problem(files[0], files[1], files[2], files[3])
+}
+
+fn is_about_a_ditto(message: Text?, source: Source, line: Int) -> Bool {
+  message is some(text)
+    and text.starts_with("{source.file_name}: line {line}: ")
+    and text.contains("may be a ditto mark")
+}
+
+table Ditto | typed: Str {
+  plain     | "\""
+  spaced    | "\"  "
+  pasted    | "\"\u{a0}\u{200e}"
+}
+
+test "ditto marks in any cells of any file are refused" (marks: [(u8, u8, Ditto)], is_crlf: Bool) {
+  for source in [Source.quilts, Source.ribbons, Source.entries] {
+    var rows = cells_of(source)
+    for (row, column, ditto) in marks {
+      edit cells = rows[Int(row) % rows.size]
+      cells[Int(column) % cells.size] = ditto.typed
+    }
+
+    message = problem_in(source, rows, if is_crlf { "\r\n" } else { "\n" })
+    expect (message is none) == marks.is_empty()
+
+    // Two in one row make a cell that doesn't span lines, and the row is refused as malformed.
+    first = rows.find_where(row => row.any(cell => cell.has('"'))) else continue
+    if rows[first].count(cell => cell.has('"')) == 1 {
+      expect is_about_a_ditto(message, source, line: first + 1)
+    }
+  }
+}
+
+table InNote | typed: Str | reads_as: Str {
+  word       | "ok"       | "w"
+  quote      | `""`       | "w"
+  comma      | ","        | ","
+  space      | " "        | ""
+  tab        | "\t"       | ""
+  lf         | "\n"       | "/"
+  crlf       | "\r\n"     | "/"
+  cr         | "\r"       | "/"
+}
+
+type Note = List<InNote> where it.size <= 5
+
+test "a quoted cell is refused just if it spans lines and begins with a comma or a break" (
+  note: Note,
+  row: u8,
+) {
+  read = note.map(part => part.reads_as).join("")
+  for source in [Source.quilts, Source.ribbons, Source.entries] {
+    var rows = cells_of(source)
+    at = Int(row) % rows.size
+    _ = rows[at].pop()
+    rows[at].push("\"{note.map(part => part.typed).join("")}\"")
+    message = problem_in(source, rows, "\n")
+    if read.has('/') and not read.starts_with("w") {
+      expect is_about_a_ditto(message, source, line: at + 1)
+    } else {
+      expect message is none
+    }
+  }
+}
+
+test "a damaged row has the number of its first line, and an earlier bad row is reported first" {
+  damage = each("\"\nQ4,\"", "\u{0}")
+  entries = "\n,\nnotes,quilt,class\n\"a\nb\",Q3,101\n\"c\nd\",Q4,{damage}\n"
+  expect (problem(entries: entries) else "").starts_with("entries.csv: line 6: ")
+  expect problem(entries: entries.replace("Q3,101", "Q3"))
+    == "entries.csv: a row has a different number of cells than the header, on line 4"
+  expect (problem(entries: entries.replace("\"a\nb\"", "a 6\" block")) else "").starts_with(
+    "entries.csv: an unquoted cell contains a quote, on line 4"
+  )
+  expect problem(ribbons: example_ribbons + "2026,State Fair,Open,piecing,5,1,Q9\n{damage}")
+    == "ribbons.csv: line 10: no quilt has the id Q9"
+}

@@ -956,3 +956,28 @@ test "zero bytes inside a cell, or after the last one, are refused" with scenari
     expect run_command("fair standings") == zero_at("quilts.csv", 5)
   })
 }
+
+test "zeros are refused wherever they start and end, even inside a character" with scenarios {
+  with_example(() => {
+    write_file("fair/entries.csv", example_entries)
+    (name, file) = each(
+      ("quilts.csv", example_quilts.replace("Cy Ortiz", "Ayşe 王芳")),
+      ("ribbons.csv", ribbons_with_notes("☆", "\r\n")),
+      ("entries.csv", example_entries.replace("Two Sisters", "\"Zoë, Too\"")),
+    )
+    for from in 0..file.size {
+      for count in [1, 50] {
+        write_file("fair/{name}", zeroed(file, from, min(count, file.size - from)))
+        line = file.bytes[..from].count(byte => byte == '\n') + 1
+        expect run_command("fair lineup") == zero_at(name, line)
+      }
+    }
+  })
+}
+
+test "a file in UTF-16 is told that it isn't UTF-8, and not that it's damaged" with scenarios {
+  with_example(() => {
+    write_file("fair/quilts.csv", [0xff, 0xfe, 'i', 0, 'd', 0])
+    expect run_command("fair quilts") == refused(2, `"fair/quilts.csv": it isn't UTF-8 text`)
+  })
+}
