@@ -26,6 +26,7 @@
 13. Folding loses no entrant, and lists none twice in a skill.
 14. Rules with no `fold_into` fold nothing: each quilt stays where its row was placed.
 15. In a list of makers, none of the stand-ins that README.md names is ever read as a quilter.
+16. No row is lost to ditto marks or zero bytes without a refusal.
 
 ## Other rules
 - Wins never lapse, the count doesn't restart after a promotion, and a win counts whichever
@@ -57,6 +58,9 @@
   list the lower divisions in the class too. It's offered none in a skill that nobody did.
 - The first bad row or unknown rule stops the run, and nothing is reported from the rest. Extra
   columns and empty rows are ignored, but no two columns may have the same heading.
+- Unseen characters after a ditto mark are set aside as spaces are, and a lone CR is a line break.
+- A zero byte is reported at the first line of its row, even if it cuts a character in two. A file
+  that stops being UTF-8 earlier, as one in UTF-16 does, is one that can't be read.
 - A skill is written in lower case, and a class spells its divisions exactly as the rules do.
 - Rules that would leave a division for paid work alone empty are refused with the names of the
   lowest such division and of the next one above it that takes paid work.

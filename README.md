@@ -113,6 +113,12 @@ the number of `entrants`, the `place`, and the id of the `quilt`.
 **entries.csv** is only for `lineup`. It has a row for each entry form: the `quilt`, by its id or
 any name that it has had, and the `class` that it asks for. Put a new quilt in quilts.csv first.
 
+Two things that would lose rows are refused in all three CSV files, in any column, extra ones
+included. One is a zero byte, such as a crash leaves. The other is a quoted cell that spans lines
+and begins, spaces aside, with a comma or a line break, since that's how a typed ditto mark, `"`,
+reads. Other cells may span lines, and a ditto mark as a spreadsheet saves it, `""""`, is ordinary
+text.
+
 ## The library
 In your own project, run `stet add DIR fair/quilters`, where DIR is this folder. The library reads
 and prints nothing. `quilters.load` makes a `Ledger` from the text of the three files. Or start with
@@ -211,7 +217,8 @@ don't rule out a panic: indexes and arithmetic that the compiler can't prove saf
 time.
 
 ## What's only tested
-- Reading the files and the command line, and refusing joined makers and stand-ins.
+- Reading the files and the command line, and refusing joined makers, stand-ins, ditto marks and
+  zero bytes.
 - Matching names, which is tried with every space, dash and unseen character that Unicode has.
 - That `lookalikes` lists a quilt for the same makers and year alone, or for an id used as a name,
   and that it lists none without a maker in common.
@@ -232,6 +239,8 @@ about a second and 250 MB, and folds 5,000 classes into one, which takes two. An
 library to a new project and calls it.
 
 ## Limits
+- Other stray quotation marks can still join two rows without a warning, as when one note is `"big`
+  and the next is `6"`.
 - Nothing can tell that two spellings are one quilter. A name that isn't on record is a new
   beginner.
 - A semicolon always separates former names. `Stars; Stripes` becomes two, so the quilt keeps its

@@ -5,6 +5,7 @@ pub module
 import csv
 import json
 import ./contests { Award }
+import ./damage { first_damaged_row }
 import ./ledger { Ledger }
 import ./names { is_blank, key_of, maker_names_in, names_in }
 import ./placements { Request }
@@ -98,8 +99,11 @@ pub fn load_entries(entries_csv: Str) -> List<Request> fails BadRecord {
 
 // `handle` is given each row, and the number of the line that it starts on.
 fn for_each_row<Row: csv.Csv + Owned, E: Shown>(text: Str, handle: fn(Row, Int) fails E) {
-  cleared = with_empty_rows_cleared(text)
+  // The rows above a damaged one are read, since one of them may be the first that's bad.
+  damaged = first_damaged_row(text)
+  cleared = with_empty_rows_cleared(text[..(damaged?.start else text.size)])
   var reader = csv.named_reader(cleared, ',')
+  if reader.names.is_empty() and damaged is some(header) { fail header }
   reader.rename_columns(name => name.trim().lower_ascii())
 
   // A file that has lost its header, or all of its lines, mustn't pass for an empty history.
@@ -114,6 +118,8 @@ fn for_each_row<Row: csv.Csv + Owned, E: Shown>(text: Str, handle: fn(Row, Int) 
     row = reader.decode<Row>(csv.RecordOptions { trim_cells: true })
     handle(row, reader.line) catch e { fail BadRow { line: reader.line, message: "{e}" } }
   }
+
+  if damaged is some(row) { fail row }
 }
 
 // The reader skips a line with nothing on it, but takes one with a space or a comma for a row or
@@ -122,8 +128,7 @@ fn with_empty_rows_cleared(text: Str) -> Text {
   var cleared = "", is_in_quotes = false
   cleared.reserve(text.size + 1)
   for line in text.split('\n') {
-    // Zero bytes are what a crash leaves in place of lost rows, so the reader has to see them.
-    is_empty = line.split(',').all(cell => is_blank(cell)) and not line.has(0)
+    is_empty = line.split(',').all(cell => is_blank(cell))
     if is_in_quotes or not is_empty { cleared.add(line) }
     cleared.add("\n")
     if line.count("\"") % 2 == 1 { is_in_quotes = not is_in_quotes }

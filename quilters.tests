@@ -143,7 +143,10 @@ test "in every list of names, any semicolon separates two, and a break alone is 
     if unicode.nfkc("{char}") == ";" { expect quilt_with(column, "Ann Lee{char}Eve") == plain }
 
     if not char.is_space() { continue }
-    expect quilt_with(column, "{char}Ann Lee{char};{char}Eve{char}") == plain
+    expect quilt_with(column, "Ann Lee{char};{char}Eve{char}") == plain
+    may_be_ditto = char is '\n' | '\r'
+    expect quilt_with(column, "{char}Ann Lee{char};{char}Eve{char}")
+      == if may_be_ditto { none } else { plain }
     is_break = unicode.category(char) is not :space_separator
     expect (quilt_with(column, "Ann{char}Lee;Eve") is none) == is_break
   }
@@ -172,7 +175,7 @@ test "a line inside a quoted cell isn't an empty row" {
 
 test "rows that a crash has zeroed aren't an empty row" {
   expect problem(ribbons: example_ribbons + "\u{0}".repeat(50))
-    == "ribbons.csv: a row has a different number of cells than the header, on line 10"
+    == "ribbons.csv: line 10: this row has a zero byte, so the file may be damaged"
 }
 
 test "in every list of makers, each style of a joining mark is refused, and no other mark is" {

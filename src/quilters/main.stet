@@ -67,11 +67,23 @@ fn unused_id(ledger: Ledger, name: Str) -> Text {
   id
 }
 
+// Zeros that cut a character in two spoil a file's UTF-8. It's still passed on, so that the library
+// can refuse the row that has them.
+fn read_csv(path: Path) -> Text {
+  io.read_text(path) catch e {
+    if e.reason is not :not_utf8 { fail e }
+    bytes = io.read(path)
+    zero = bytes.find(0) else fail e
+    if bytes[..zero].trim_partial_char().utf8() is none { fail e }
+    bytes.utf8_lossy()
+  }
+}
+
 fn read_ledger(folder: Path) -> Ledger {
   quilters.load(
     io.read_text("{folder}/{quilters.Source.rules.file_name}"),
-    io.read_text("{folder}/{quilters.Source.quilts.file_name}"),
-    io.read_text("{folder}/{quilters.Source.ribbons.file_name}"),
+    read_csv("{folder}/{quilters.Source.quilts.file_name}"),
+    read_csv("{folder}/{quilters.Source.ribbons.file_name}"),
   )
 }
 
@@ -87,7 +99,7 @@ fn answer(folder: Path, command: Command) -> Text {
       advice.explain(Entry(ledger, id))
     }
     :lineup => {
-      entries_csv = io.read_text("{folder}/{quilters.Source.entries.file_name}")
+      entries_csv = read_csv("{folder}/{quilters.Source.entries.file_name}")
       lineup_report.describe(ledger, line_up(ledger, quilters.load_entries(entries_csv)))
     }
   }
