@@ -394,6 +394,41 @@ test "wherever makers are listed, each stand-in is refused, however it's typed" 
   })
 }
 
+// Returns the classes that are offered to `typed`, if Ann Lee is on record as `recorded`.
+fn classes_offered(recorded: Str, typed: Str) -> List<Text> {
+  write_file("fair/quilts.csv", example_quilts.replace("Ann Lee", recorded))
+  result = run_command("fair new-entry Rose --finished 2027 --pieced-by \"{typed}\"")
+  result.stdout.lines().filter_map(line => copy try line.strip_prefix("  Open: "))
+}
+
+test "a space beside a mark, or the capital of a dotless ı, makes no new beginner" with scenarios {
+  with_example(() => {
+    (recorded, typed) = each(
+      ("A. B. Lee", "A.B. Lee"),
+      ("Ann Lee-Day", "Ann Lee - Day"),
+      ("Ann O'Lee", "Ann O’ Lee"),
+      ("Ayşe Yıldız", "AYŞE YILDIZ"),
+    )
+    expect classes_offered(recorded, typed) == ["102 Intermediate piecing"]
+  })
+}
+
+test "a space between words, a mark and the dot of an İ still count" with scenarios {
+  with_example(() => {
+    (recorded, typed) =
+      each(("Ann De Vries", "Ann DeVries"), ("A. B. Lee", "A B Lee"), ("İpek Lee", "Ipek Lee"))
+    expect classes_offered(recorded, typed) == ["101 Beginner piecing"]
+  })
+}
+
+test "an and beside a mark still joins makers" with scenarios {
+  with_example(() => {
+    name = each("Ann B. and Bea Cho", "Ann Lee and 'Bea Cho'")
+    expect run_command("fair new-entry Rose --finished 2027 --pieced-by \"{name}\"")
+      == refused(1, joined_makers(name, "and"))
+  })
+}
+
 test "quilts warns, below its table, of each quilt that may be another" with scenarios {
   with_example(() => {
     write_file(
