@@ -34,6 +34,56 @@ test "no style of space, hyphen or quotation mark makes another name" {
   }
 }
 
+test "every letter matches its own capital and its own lower case, with an accent or without" {
+  accent = each("", "\u{301}")
+  for char in chars_with("L") {
+    name = "{char}{accent}"
+    expect key_of(unicode.upper(unicode.nfd(name))) == key_of(name)
+    expect key_of(unicode.lower(name)) == key_of(name)
+  }
+}
+
+test "the spaces beside each style of full stop, hyphen and apostrophe don't count, and no others" {
+  stops = chars_with("Po").filter(char => unicode.nfkc("{char}") is "." | "。")
+  hyphens = chars_with("Pd") + ['\u{2212}']
+  apostrophes = chars_with("Pi") + chars_with("Pf") + "'ʼʻʹ´`′＇\"\u{ff02}‚„".char_list()
+  marks = Set.of(stops + hyphens + apostrophes)
+  for char in marks.keys() + chars_with("P") + chars_with("Sm") {
+    for spaced in ["A {char}B", "A{char} B", "A\u{a0}\u{200b} {char}\u{3000}B"] {
+      expect (key_of(spaced) == key_of("A{char}B")) == marks.has(char)
+    }
+
+    expect key_of("A{char}B") != key_of("A B") and key_of("A{char}B") != key_of("AB")
+  }
+}
+
+// Two ways to type one piece of a name.
+table Piece | one: Str | other: Str | is_mark: Bool {
+  letter    | "a"      | "A"        | false
+  dotless   | "ı"      | "I"        | false
+  dotted    | "İ"      | "I\u{307}" | false
+  digit     | "7"      | "7"        | false
+  full_stop | "."      | "."        | true
+  hyphen    | "-"      | "–"        | true
+  quote     | "'"      | "’"        | true
+}
+
+// Each piece says whether the one spelling, and the other, has a space before it.
+type Spellings = List<(Piece, Bool, Bool)> where it.size <= 5
+
+test "two spellings match just if they have the same spaces between letters" (pieces: Spellings) {
+  var one = "", other = "", is_same = true
+  for at, (piece, one_is_spaced, other_is_spaced) in pieces {
+    one.add(if one_is_spaced { " {piece.one}" } else { piece.one })
+    other.add(if other_is_spaced { " {piece.other}" } else { piece.other })
+    if at > 0 and not piece.is_mark and not pieces[at - 1].0.is_mark {
+      is_same = is_same and one_is_spaced == other_is_spaced
+    }
+  }
+
+  expect (key_of(one) == key_of(other)) == is_same
+}
+
 test "every letter and digit that can be seen tells two names apart" {
   unseen = Set.of(unseen_chars())
   for char in chars_with("L") + chars_with("N") {

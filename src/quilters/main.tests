@@ -328,6 +328,8 @@ table Typed  | typed: Str  | reads_as: Str {
   plus       | "+"         | "+"
   slash      | "/"         | "/"
   hyphen     | "-"         | "-"
+  full_stop  | "."         | "."
+  apostrophe | "’"         | "'"
   query      | "?"         | "?"
   digit      | "7"         | "7"
   stand_in   | "No"        | "no"
@@ -418,6 +420,29 @@ test "a space between words, a mark and the dot of an İ still count" with scena
     (recorded, typed) =
       each(("Ann De Vries", "Ann DeVries"), ("A. B. Lee", "A B Lee"), ("İpek Lee", "Ipek Lee"))
     expect classes_offered(recorded, typed) == ["101 Beginner piecing"]
+  })
+}
+
+test "ids, quilts' names, fairs and classes match as makers' names do" with scenarios {
+  with_example(() => {
+    write_file("fair/rules.json", example_rules.replace("101 Beginner", "101 - Beginner"))
+    quilts = "Q-5,Kırk St. Rose,,2026,Eve,,,\n"
+    expect ending_of(lineup_of(["q - 5,101-beginner piecing", "KIRK ST.ROSE,{master}"], quilts))
+      == "Line 3: turned away: Q-5 is already in 101 - Beginner piecing.\n"
+        + "1 placed, 0 of them moved, 1 turned away."
+
+    ribbons = "2026,St. Paul,A-1,piecing,8,1,Q-5\n2026,St.Paul,A - 1,piecing,8,1,Q -5\n"
+    write_file("fair/ribbons.csv", example_ribbons + ribbons)
+    expect run_command("fair quilts")
+      == refused(1, "ribbons.csv: line 11: this quilt already has a ribbon in this class")
+  })
+}
+
+test "standings is in order of name as it's printed, spaces and all" with scenarios {
+  with_example(() => {
+    write_file("fair/quilts.csv", example_quilts + "Q5,Rose,,2026,J.A. Lee; j. Smith; J. Day,,,\n")
+    rows = standings_rows().filter(row => row.contains(".") and row.contains(" piecing "))
+    expect rows.map(row => copy row.cut_text(" piecing").0) == ["J. Day", "j. Smith", "J.A. Lee"]
   })
 }
 
