@@ -37,9 +37,11 @@
 - A class judges one skill. A Best of Show ribbon has to be recorded under one, or left out.
 - A name that isn't on record is a new beginner.
 - Names and ids match whatever their case, their spacing, or the style of a hyphen, an apostrophe or
-  a quotation mark. Characters that can't be seen are ignored, but `De Vries` isn't `DeVries`.
-  Accents count, and so does the dot of a Turkish İ. Two quilters with the same name need different
-  spellings.
+  a quotation mark. Characters that can't be seen are ignored. Two quilters with the same name need
+  different spellings, and two quilts can't have ids that match, such as `Q-1` and `Q - 1`.
+- A quotation mark matches an apostrophe, so the spaces beside one don't count either. Nor do those
+  beside a wide, small or ideographic full stop, though that mark doesn't match a plain `.`.
+- `standings` is in order of name as it's printed, and every space counts for that.
 - Only a semicolon separates names in a cell or an option. A line break or a tab with no semicolon
   beside it is refused, since it could be between two names or inside one.
 - `and` joins makers where spaces or the name's ends set it off, whatever its case and any unseen

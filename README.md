@@ -107,6 +107,11 @@ Other joins, such as `with`, other stand-ins, such as `myself` or `TBD`, and mis
 a new quilter, who is a beginner. Quilts' names, ids, fairs and classes may hold any of these, and
 so may a `Maker` that you pass to the library.
 
+Wherever names and ids are matched, case makes no difference, and nor do the spaces beside a full
+stop, a hyphen or an apostrophe, of any style. So `A.B. LEE` is `A. B. Lee`. A dotless `ı` matches
+`I`, and so `i` too. Accents, the dot of `İ`, the marks themselves and the space in `De Vries` still
+count, so other spellings, such as `A B Lee`, make a new quilter.
+
 **ribbons.csv** has a row for each ribbon: its `year`, `fair`, `class`, the `skill` that was judged,
 the number of `entrants`, the `place`, and the id of the `quilt`.
 
@@ -219,7 +224,7 @@ time.
 ## What's only tested
 - Reading the files and the command line, and refusing joined makers, stand-ins, ditto marks and
   zero bytes.
-- Matching names, which is tried with every space, dash and unseen character that Unicode has.
+- Matching names, which is tried with every letter, space, mark and unseen character that Unicode has.
 - That `lookalikes` lists a quilt for the same makers and year alone, or for an id used as a name,
   and that it lists none without a maker in common.
 - Which other quilt a warning below the table names, and that no needless one is given there.

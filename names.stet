@@ -7,9 +7,44 @@ import unicode
 pub type NameKey = distinct Text
 
 // Two names have the same key if they differ only in case, spacing, characters that can't be seen,
-// or the style of a hyphen, an apostrophe or a quotation mark.
+// or the style of a hyphen, an apostrophe or a quotation mark. A space counts only where it alone
+// parts two words.
 pub fn key_of(name: Str) -> NameKey {
-  NameKey(unicode.words(unicode.name_key(with_plain_marks(name))).join(" "))
+  var plain = "", is_after_word = false, is_after_space = false
+  plain.reserve(name.size)
+  for typed in name.chars {
+    if is_unseen(typed) { continue }
+    char = plain_mark(typed)
+    if not char.is_space() {
+      // An ŉ starts with an apostrophe.
+      if is_after_word and is_after_space and not parts_words(char) and char != 'ŉ' {
+        plain.push(' ')
+      }
+
+      // Case folding alone wouldn't match these two with their capitals.
+      match char {
+        'ı' => plain.add("i")
+        'ŉ' => plain.add("'n")
+        else => plain.push_char(char)
+      }
+
+      is_after_word = not parts_words(char)
+    }
+
+    is_after_space = char.is_space()
+  }
+
+  NameKey(unicode.name_key(plain))
+}
+
+// A plain hyphen or apostrophe, or any style of full stop.
+fn parts_words(char: Char) -> Bool {
+  char is '-' | '\'' | '.' | '\u{2024}' | '﹒' | '\u{ff0e}' | '。' | '｡' | '︒'
+}
+
+// The name as it reads, in lower case. Unlike a key, it keeps a space wherever one was typed.
+internal fn wording_of(name: Str) -> Text {
+  unicode.words(unicode.name_key(with_plain_marks(name))).join(" ")
 }
 
 fn with_plain_marks(name: Str) -> Text {
@@ -24,12 +59,21 @@ fn with_plain_marks(name: Str) -> Text {
 
 // Direction marks, soft hyphens and spaces of no width come along when a name is pasted.
 fn is_unseen(char: Char) -> Bool {
+  if is_ordinary(char) { return false }
   unicode.is_default_ignorable(char) or (unicode.category(char) is :control and not char.is_space())
 }
 
+// Most of a name is these, and it's slow to look each one up in Unicode's tables.
+fn is_ordinary(char: Char) -> Bool { char is 'a'..='z' | 'A'..='Z' | '0'..='9' | ' ' }
+
 fn plain_mark(char: Char) -> Char {
+  if is_ordinary(char) { return char }
+
   // What gets typed for an apostrophe, and the Hawaiian ʻokina, which is often typed as one.
   if char is 'ʼ' | 'ʻ' | 'ʹ' | '´' | '`' | '′' | '＇' { return '\'' }
+
+  // Greek's signs, which Unicode normalizes to three of those.
+  if char is '\u{374}' | '\u{1fef}' | '\u{1ffd}' { return '\'' }
 
   // Unicode files these under other categories than the ones below.
   if char is '"' | '\u{ff02}' | '‚' | '„' { return '\'' }
@@ -109,7 +153,7 @@ fn join_in(name: Str) -> Text? {
     if is_joining_mark(char) { return "{char}" }
   }
 
-  if Text(key_of(name)).split(' ').has("and") { "and" } else { none }
+  if wording_of(name).split(' ').has("and") { "and" } else { none }
 }
 
 // As with semicolons, the wide and small styles count too.

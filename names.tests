@@ -37,7 +37,7 @@ test "no style of space, hyphen or quotation mark makes another name" {
 test "every letter matches its own capital and its own lower case, with an accent or without" {
   accent = each("", "\u{301}")
   for char in chars_with("L") {
-    name = "{char}{accent}"
+    name = "A {char}{accent} B"
     expect key_of(unicode.upper(unicode.nfd(name))) == key_of(name)
     expect key_of(unicode.lower(name)) == key_of(name)
   }
@@ -46,7 +46,8 @@ test "every letter matches its own capital and its own lower case, with an accen
 test "the spaces beside each style of full stop, hyphen and apostrophe don't count, and no others" {
   stops = chars_with("Po").filter(char => unicode.nfkc("{char}") is "." | "。")
   hyphens = chars_with("Pd") + ['\u{2212}']
-  apostrophes = chars_with("Pi") + chars_with("Pf") + "'ʼʻʹ´`′＇\"\u{ff02}‚„".char_list()
+  apostrophes =
+    chars_with("Pi") + chars_with("Pf") + "'ʼʻʹ´`′＇\u{374}\u{1fef}\u{1ffd}\"\u{ff02}‚„".char_list()
   marks = Set.of(stops + hyphens + apostrophes)
   for char in marks.keys() + chars_with("P") + chars_with("Sm") {
     for spaced in ["A {char}B", "A{char} B", "A\u{a0}\u{200b} {char}\u{3000}B"] {
@@ -103,8 +104,8 @@ test "a name is blank just if nothing in it can be seen, and then nothing is lef
 test "a maker's name needs a letter or a digit that can be seen, of any alphabet" {
   var enough = Set.of(chars_with("L") + chars_with("N"))
 
-  // Unicode calls these three letters, but they're styles of apostrophe.
-  for char in unseen_chars() + ['ʼ', 'ʻ', 'ʹ'] { _ = enough.swap_remove(char) }
+  // Unicode calls these four letters, but they're styles of apostrophe.
+  for char in unseen_chars() + ['ʼ', 'ʻ', 'ʹ', '\u{374}'] { _ = enough.swap_remove(char) }
   for category in ["L", "N", "M", "P", "S", "Cf"] {
     for char in chars_with(category) {
       makers = maker_names_in("?{char}") catch _ { List<Text>() }

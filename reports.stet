@@ -5,7 +5,7 @@ import printf
 import unicode
 import ./ledger { Ledger }
 import ./lookup { are_namesakes, first_namesakes }
-import ./names { NameKey }
+import ./names { NameKey, wording_of }
 import ./quilts { Quilt, Role }
 import ./rules { Rules, Skill }
 
@@ -30,7 +30,7 @@ fn quilters(ledger: Ledger) -> List<(NameKey, Text)> {
     for role, maker in quilt.makers { _ = spellings.get_or_insert(role.quilter, maker.name) }
   }
 
-  spellings.map((key, name) => (key, name)).sorted_by(((key, _)) => Text(key))
+  spellings.map((key, name) => (key, name)).sorted_by(((_, name)) => wording_of(name))
 }
 
 fn standing_row(ledger: Ledger, name: Str, role: Role) -> List<Text> {
