@@ -926,11 +926,45 @@ test "two classes fold into one" with scenarios {
   })
 }
 
-test "a row that fits both a class and the one that it folds into has to choose" with scenarios {
+test "a row that fits a class and the one that it folds into is moved, and then folded"
+    with scenarios {
   with_folding_example(() => {
-    expect ending_of(lineup_of(["Q4,101 Beginner piecing"])) == """
-      Line 2: turned away: Q4 has to choose among 102 Intermediate piecing; 103 Master piecing.
-      0 placed, 0 of them moved, 1 turned away.
+    report = lineup_of(example_entries.lines()[1..])
+    expect report.contains(
+      "102 Intermediate piecing: 0 entrants\n103 Master piecing: 1 entrant, thin\n  Q4, Two Sisters\n"
+    )
+    expect ending_of(report) == """
+      Line 3: moved Q4 from 101 Beginner piecing to 102 Intermediate piecing: it enters as Intermediate, the division of Ann Lee.
+      Line 4: turned away: Q1 is retired for its wins.
+      Folded Q4 from 102 Intermediate piecing into 103 Master piecing.
+      3 placed, 1 of them moved, 1 turned away.
+      """
+  })
+}
+
+test "a row that fits a third class too has to choose among all of them" with scenarios {
+  with_folding_example(() => {
+    last = `"divisions": ["Professional"] }`
+    group = `{ "name": "104 Group piecing", "skill": "piecing", "divisions": ["Intermediate"] }`
+    rules = with_fold(wider_rules(), intermediate, master).replace(last, "{last}, {group}")
+    write_file("fair/rules.json", rules)
+    expect ending_of(lineup_of(example_entries.lines()[1..])) == """
+      Line 3: turned away: Q4 has to choose among 102 Intermediate piecing; 103 Master piecing; 104 Group piecing.
+      Line 4: turned away: Q1 is retired for its wins.
+      2 placed, 0 of them moved, 2 turned away.
+      """
+  })
+}
+
+test "a row that's moved in can save a class from being folded" with scenarios {
+  with_folding_example(() => {
+    rows = ["Q4,101 Beginner piecing", "Q7,102 Intermediate piecing", "Q8,102 Intermediate piecing"]
+    report = lineup_of(rows, "Q7,Wren,,2027,Ann Lee,,,\nQ8,Fan,,2025,Ann Lee,,,\n")
+    expect report.lines().has("102 Intermediate piecing: 3 entrants")
+    expect report.lines().has("103 Master piecing: 0 entrants")
+    expect ending_of(report) == """
+      Line 2: moved Q4 from 101 Beginner piecing to 102 Intermediate piecing: it enters as Intermediate, the division of Ann Lee.
+      3 placed, 1 of them moved, 0 turned away.
       """
   })
 }
