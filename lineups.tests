@@ -1,4 +1,5 @@
 // Checks the rules that must always hold of a lineup, on generated histories and lists of entries.
+import json
 import ./contests { Award }
 import ./histories { Form, History, Policy, fair_year }
 import ./names { key_of }
@@ -81,10 +82,38 @@ test "the rows are decided as they are with no fold_into, and then nothing is fo
   drawn: History,
   forms: [Form],
 ) {
-  (_, _, lineup) = lined_up(drawn, forms)
-  (_, _, plain) = lined_up(History { ..drawn, policy: Policy { ..drawn.policy, folds: [] } }, forms)
+  (_, requests, lineup) = lined_up(drawn, forms)
+
+  // With no folds, a row has to ask for a class that only a fold singles out.
+  var chosen = copy requests
+  for at, decision in lineup.decisions {
+    placement = decision.placement() else continue
+    class = placement.before_folding()
+    if placement.is_moved() and class.fold_into is not none { chosen[at].class = class.name }
+  }
+
+  (ledger, _, _) = lined_up(History { ..drawn, policy: Policy { ..drawn.policy, folds: [] } }, [])
+  plain = line_up(ledger, chosen)
   expect before_folding(lineup) == before_folding(plain)
   expect plain.decisions.all(decision => decision.placement()?.folded_from is none)
+}
+
+// Here each division has just one class in a skill, so no row has to choose.
+test "giving a class a new one to fold into changes no row's decision" (
+  drawn: History,
+  forms: [Form],
+  folding: u8,
+) {
+  history = drawn.possible()
+  simple = History { ..history, policy: Policy { ..history.policy, mixed_classes: [], folds: [] } }
+  (ledger, requests, plain) = lined_up(simple, forms)
+
+  var rules = copy ledger.rules
+  thin = Int(folding) % rules.classes.size
+  rules.classes.push(Class { ..rules.classes[thin], name: "Open" })
+  rules.classes[thin].fold_into = "Open"
+  with_fold = quilters.load(json.encode(rules), simple.quilts_csv(), simple.ribbons_csv())
+  expect before_folding(line_up(with_fold, requests)) == before_folding(plain)
 }
 
 test "the last row can make the first one's win count, and each forecast is for that win alone" {

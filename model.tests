@@ -304,6 +304,12 @@ fn model_request(history: History, quilt: Str, class: Str) -> Seat {
   Seat { id, class: asked }
 }
 
+// Returns the open classes, less each that another of them folds into.
+fn model_destinations(history: History, id: Int, skill: Skill) -> List<Text> {
+  open = model_classes(history, id, skill)
+  open.filter(name => not open.any(other => model_class(history, other).fold_into == name))
+}
+
 fn model_refusal(history: History, seats: [Seat], asked: Seat) -> Text? {
   (id, skill) = (asked.id, asked.class.skill)
   if model_is_retired(history, id) { return "{id} is {model_eligibility(history, id)}" }
@@ -317,7 +323,7 @@ fn model_refusal(history: History, seats: [Seat], asked: Seat) -> Text? {
 
   // Each generated division has a class. placements.tests has a quilt with none.
   open = model_classes(history, id, skill)
-  if open.size == 1 or open.has(asked.class.name) { return none }
+  if open.has(asked.class.name) or model_destinations(history, id, skill).size == 1 { return none }
   "{id} has to choose among {open.join("; ")}"
 }
 
@@ -332,9 +338,10 @@ fn model_place(history: History, edit seats: List<Seat>, quilt: Str, class: Str)
     return none
   }
 
-  seats.push(Seat { id, class: model_class(history, open[0]) })
+  destination = model_destinations(history, id, skill)[0]
+  seats.push(Seat { id, class: model_class(history, destination) })
   why = model_advice(history, id, skill)[0].trim_prefix("In {skill.name} ")
-  "moved {id} from {asked.class.name} to {open[0]}: {why}"
+  "moved {id} from {asked.class.name} to {destination}: {why}"
 }
 
 // Folds the thin classes' seats, and returns a line about each.

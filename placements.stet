@@ -176,7 +176,9 @@ fn find_class(classes: [Class], keys: [NameKey], name: Str) -> Class? {
 // `earlier` is the class in this skill that the quilt has already been placed in, if any.
 fn class_for(entry: Entry, asked: Class, earlier: Text?) -> Class fails Reason {
   spec offered = entry.open_classes(asked.skill)
-  claim succeeds == (earlier is none and (offered.has(asked) or offered.size == 1))
+  spec left = offered.filter(class => every other in offered { other.fold_into != class.name })
+  claim succeeds == (earlier is none and (offered.has(asked) or left.size == 1))
+  claim if succeeds and result != asked { result == left[0] }
   claim if succeeds {
     offered.has(result) and result.skill == asked.skill and (result == asked) == offered.has(asked)
   }
