@@ -1,10 +1,7 @@
 # Notes
 
 ## Open questions for the judges
-- May a class fold into one that doesn't list all of its divisions? That could put an Intermediate
-  quilt among the beginners, or in another class that `entry` doesn't offer it, against rules 2 and
-  10. So for now it's refused as a `fold_into` that can't be followed, whoever has entered. To fold
-  a class upward, list its divisions in the higher class too, which also lets them ask for it.
+None.
 
 ## Rules that must always hold
 1. A win in a class with too few entrants never moves anybody up.
@@ -19,7 +16,7 @@
    with another.
 9. Under accepted rules, some quilter could reach each division.
 10. Each row of a lineup is either placed once or turned away with a reason, and a quilt is placed
-    only in a class that `entry` shows as open to it, whether or not it was folded there.
+    only in a class that `entry` shows as open to it, even if it was moved or folded there.
 11. A class's size in a lineup counts each quilt that's in it after folding once, and nothing else.
 12. What a lineup says a win would change is what recording that win, at that class's size, does
     change.
@@ -75,7 +72,7 @@
   or else the only one that matches as names do. If several match and none exactly, the row is told
   that no class is called that.
 - A quilt may enter once in each skill. A row that was turned away doesn't use that up.
-- A row whose class isn't open to its quilt is moved, up or down, if just one in that skill is.
+- A row whose class isn't open to its quilt may be moved either up or down.
 - A row of entries.csv that can't be placed doesn't stop the rest or change the exit code, but a
   malformed one stops the run, as in the other files. A row that spans lines has its first's number.
 - A `fold_into` is the exact name of another class in the same skill, which has no `fold_into` and
@@ -83,8 +80,6 @@
 - Once all the rows are placed, each thin class with a `fold_into` is folded whole, even if the
   other class is empty or stays thin.
 - A line about a row names the class that its quilt was in before folding. A fold isn't a move.
-- No row is moved to a class with a `fold_into`. The class that it folds into is open to the same
-  quilts, so such a row has to choose.
 - The lineup spells ids and classes as they're on record, unless it couldn't find them.
 - The lineup asks whether a maker is new only on a quilt with no ribbon, of any place or skill.
   Every other quilt on record counts as listing a name, even if it's retired or wasn't entered.

@@ -38,9 +38,11 @@ name with another, and names the first such other:
     Check that Q5 isn't Q1, Prairie Dawn (formerly Harvest Star): retired for its wins.
 
 `lineup` takes the rows of entries.csv in order. A quilt goes in the class that it asked for if
-that's open to it, or else is moved to the only one in that skill that is. Otherwise its row is
-turned away with a reason, as it is if the quilt is already in a class of that skill. The report
-lists each class's entrants, and what a win would change at the class's final size:
+that's open to it. If not, it's moved to the only open class in that skill, setting aside each that
+another open one folds into. If several are left, it has to choose among all the open classes, and
+its row is turned away with that reason. So is a row whose quilt has no open class, or is already in
+one of that skill. The report lists each class's entrants, and what a win would change at the
+class's final size:
 
     101 Beginner piecing: 1 entrant, thin
       Q3, Log Cabin
@@ -65,7 +67,8 @@ quilt gets a line above the totals:
     Folded Q4 from 102 Intermediate piecing into 103 Master piecing.
 
 103 has to list Intermediate here, so that no quilt is folded into a class that isn't open to it.
-An Intermediate quilt may then ask for either class. If it asks for neither, it has to choose.
+An Intermediate quilt may then ask for either class. If it asks for neither, it's moved to 102. That
+counts as a move, and 102 may then be folded as usual.
 
 Each entrant gets `entry`'s warnings. If it has no ribbon yet, it also gets one for each maker of
 the judged work who is on no other quilt, since that may be a misspelling. A misspelling that's

@@ -189,11 +189,19 @@ fn class_for(entry: Entry, asked: Class, earlier: Text?) -> Class fails Reason {
   if earlier is some(class) { fail Reason.already_in(id, class) }
   open = entry.open_classes(skill)
   if open.has(asked) { return asked }
-  match open {
-    [] => fail Reason.no_open_class(id, skill)
-    [only] => only
-    else => fail Reason.has_to_choose(id, open.map(class => copy class.name))
+  if open.is_empty() { fail Reason.no_open_class(id, skill) }
+
+  // A class that's folded into is open to all who may enter the thin one, so it mustn't make them
+  // choose.
+  folded_into = Set.of(open.filter_map(class => copy class.fold_into))
+  prove every class in open {
+    folded_into.has(class.name) == any other in open { other.fold_into == class.name }
   }
+
+  remaining = open.filter(class => not folded_into.has(class.name))
+  prove remaining == left
+  if remaining is [only] { return only }
+  fail Reason.has_to_choose(id, open.map(class => copy class.name))
 }
 
 // For the claims. It's the quilt and the class that the row named, and the quilt stays in that

@@ -119,3 +119,24 @@ expect_lines 5000 '^C[0-9]*: 0 entrants$'
 expect_lines 1 '^Open: 5000 entrants$'
 expect_lines 5000 '^Folded Q\([0-9]*\) from C\1 into Open.$'
 expect_lines 1 '^5000 placed, 0 of them moved, 0 turned away.$'
+
+# Each division has one class, and all 1,000 fold into one. Every entrant asks for the top one's.
+awk 'BEGIN {
+  printf "{ \"year\": 2027, \"divisions\": [{ \"name\": \"D0\" }"
+  for (i = 1; i < 1000; i++) printf ", { \"name\": \"D%d\", \"wins\": %d }", i, i
+  print "], \"classes\": ["
+  rest = "\"skill\": \"piecing\", \"divisions\": "
+  for (i = 0; i < 1000; i++)
+    printf "{ \"name\": \"C%d\", %s[\"D%d\"], \"fold_into\": \"Open\" },\n", i, rest, i
+  printf "{ \"name\": \"Open\", %s[\"D0\"", rest
+  for (i = 1; i < 1000; i++) printf ", \"D%d\"", i
+  print "] }], \"winning_places\": 1, \"min_entrants\": 3,"
+  print "\"retire_after_wins\": 4, \"thin_wins_retire\": true, \"max_age\": 50 }"
+}' > rules.json
+awk 'BEGIN {
+  print "quilt,class"
+  for (i = 0; i < 5000; i++) printf "Q%d,C999\n", i
+}' > entries.csv
+"$PROGRAM" . lineup > out
+expect_lines 1 '^C0: 5000 entrants$'
+expect_lines 1 '^5000 placed, 5000 of them moved, 0 turned away.$'
