@@ -1075,3 +1075,25 @@ test "a file in UTF-16 is told that it isn't UTF-8, and not that it's damaged" w
     expect run_command("fair quilts") == refused(2, `"fair/quilts.csv": it isn't UTF-8 text`)
   })
 }
+
+test "a pasted direction mark isn't printed" with scenarios {
+  with_example(() => {
+    write_file("fair/entries.csv", example_entries)
+    reports = commands.map(command => run_command("fair {command}"))
+    expect reports.all(report => report.exit_code == 0)
+
+    (before, after) = each(("", "\u{200e}"), ("\u{202a}", "\u{202c}"))
+    quilts = example_quilts.replace(
+      "Q4,Two Sisters,,2026,Ann Lee;",
+      "{before}Q4{after},{before}Two Sisters{after},,2026,{before}Ann Lee{after};",
+    )
+    write_file("fair/quilts.csv", quilts)
+    expect commands.map(command => run_command("fair {command}")) == reports
+
+    write_file("fair/quilts.csv", quilts + "Q5,Two Sisters,,2026,Ann Lee,,,\n")
+    expect ending_of(run_command("fair quilts").stdout) == """
+      Check that Q4 isn't Q5, Two Sisters: 3 wins left, through 2031.
+      Check that Q5 isn't Q4, Two Sisters: 2 wins left, through 2031.
+      """
+  })
+}
