@@ -76,6 +76,9 @@ repeated on two quilts is missed.
 
     Check that Anne Lee is new: no other quilt lists that name.
 
+The five reports leave out the direction marks that come along when a name is pasted: U+061C,
+U+200E, U+200F, U+202A to U+202E, and U+2066 to U+2069. A control character prints as U+FFFD.
+
 The command exits with 1 if it refuses a record or a quilt, 2 for a wrong command line or a file
 that can't be read, and 3 if output was lost. `lineup` exits with 0 even if it turned rows away.
 

@@ -1,10 +1,10 @@
 // Explains one entry to a judge: its open classes, and what one more ribbon would change.
 pub module
 
-import printf
 import ./entries { Entry }
 import ./forecasts { Forecast, forecast }
 import ./lookup { lookalikes }
+import ./printing { printed_lines }
 import ./reports { title, warning }
 import ./rules { Level, Ribbon, Skill }
 
@@ -26,7 +26,7 @@ pub fn explain(entry: Entry) -> Text {
     for skill in Skill.all { lines.append([""] + skill_lines(entry, skill)) }
   }
 
-  lines.map(line => printf.replace_control_chars(line) + "\n").join("")
+  printed_lines(lines)
 }
 
 fn skill_lines(entry: Entry, skill: Skill) -> List<Text> {

@@ -1,14 +1,12 @@
 // Explains a lineup to a judge: each class's entrants, and the rows that didn't go as they asked.
 pub module
 
-import printf
-import unicode
 import ./advice { change_sentences, enters_as }
 import ./entries { Entry }
 import ./ledger { Ledger, Refusal }
 import ./lineups { Entrant, Lineup, Roster }
 import ./placements { Decision, Placement }
-import ./quilts { Quilt }
+import ./printing { printed_lines }
 import ./reports { title, warning }
 import ./rules { Rules }
 
@@ -27,7 +25,7 @@ pub fn describe(ledger: Ledger, lineup: Lineup) -> Text fails Refusal {
 
   lines.append(lineup.decisions.filter_map(decision => fold_line(try decision.placement())))
   lines.push(totals(lineup.decisions))
-  lines.map(line => printf.replace_control_chars(line) + "\n").join("")
+  printed_lines(lines)
 }
 
 fn heading(roster: Roster, rules: Rules) -> Text {
@@ -41,12 +39,7 @@ fn entrant_lines(ledger: Ledger, entrant: Entrant) -> List<Text> {
   notes = entrant.lookalikes.map(other => warning("it", ledger.quilt(other), ledger.rules))
     + entrant.new_makers.map(name => "Check that {name} is new: no other quilt lists that name.")
     + ["If it wins: {change_sentences(entry, entrant.if_it_wins).join(" ")}"]
-  ["  {entrant.id}, {table_title(entry.quilt)}"] + notes.map(note => "    {note}")
-}
-
-// The table of quilts leaves out the direction marks that come along when a name is pasted.
-fn table_title(quilt: Quilt) -> Text {
-  unicode.format_table([[title(quilt)]], [:left]).trim_suffix("\n")
+  ["  {entrant.id}, {title(entry.quilt)}"] + notes.map(note => "    {note}")
 }
 
 // Returns none for a row that got the class that it asked for, even if that was then folded.

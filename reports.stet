@@ -1,11 +1,10 @@
 // The tables of every quilter and every quilt.
 pub module
 
-import printf
-import unicode
 import ./ledger { Ledger }
 import ./lookup { are_namesakes, first_namesakes }
 import ./names { NameKey, wording_of }
+import ./printing { printed_lines, printed_table }
 import ./quilts { Quilt, Role }
 import ./rules { Rules, Skill }
 
@@ -20,7 +19,7 @@ pub fn standings(ledger: Ledger) -> Text {
     }
   }
 
-  unicode.format_table(rows, [:left, :left, :left, :right, :right])
+  printed_table(rows, [:left, :left, :left, :right, :right])
 }
 
 // Each name is spelled as it first appears.
@@ -55,11 +54,10 @@ pub fn eligibilities(ledger: Ledger) -> Text {
     rows.push([quilt.id, title(quilt), "{quilt.finished}", "{wins}", "{eligibility}"])
   }
 
-  var text = unicode.format_table(rows, [:left, :left, :right, :right])
+  var text = printed_table(rows, [:left, :left, :right, :right])
   lines = warnings(ledger)
   if not lines.is_empty() { text.add("\n") }
-  for line in lines { text.add(printf.replace_control_chars(line) + "\n") }
-  text
+  text + printed_lines(lines)
 }
 
 // A quilt with wins left may be another that has come back under a new id.
