@@ -9,7 +9,10 @@ pub type NameKey = distinct Text
 // Two names have the same key if they differ only in case, spacing, characters that can't be seen,
 // or the style of a hyphen, an apostrophe or a quotation mark. A space counts only where it alone
 // parts two words.
-pub fn key_of(name: Str) -> NameKey {
+pub fn key_of(name: Str) -> NameKey { NameKey(unicode.name_key(plain_spelling(name))) }
+
+// Takes out all of those differences but case.
+fn plain_spelling(name: Str) -> Text {
   var plain = "", is_after_word = false, is_after_space = false
   plain.reserve(name.size)
   for typed in name.chars {
@@ -34,7 +37,7 @@ pub fn key_of(name: Str) -> NameKey {
     is_after_space = char.is_space()
   }
 
-  NameKey(unicode.name_key(plain))
+  plain
 }
 
 // A plain hyphen or apostrophe, or any style of full stop.
