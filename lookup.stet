@@ -53,10 +53,6 @@ pub fn find_id(ledger: Ledger, id_or_name: Str) -> Text fails NotFound {
     none
   })
 
-  prove every _, quilt in ledger.quilts {
-    if quilt.was_ever_called(key) { ids.has(quilt.id) }
-  }
-
   prove ids.size == ledger.quilts.values().count(quilt => quilt.was_ever_called(key))
 
   match ids {

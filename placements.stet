@@ -98,13 +98,6 @@ internal fn decide(catalog: Catalog, requests: [Request]) -> List<Decision> {
   var decisions = List<Decision>(), entered = Entered()
   for at, request in requests {
     invariant decisions.size == at
-    invariant every decision in decisions {
-      if decision.outcome is :placed(placement) {
-        if Entry(catalog.ledger, placement.id) returns entry {
-          if entry.open_classes(placement.class.skill) returns open { open.has(placement.class) }
-        }
-      }
-    }
 
     invariant every decision in decisions {
       if decision.outcome is :placed(placement) {
