@@ -245,9 +245,10 @@ Generated histories are compared with a slow model, from the files' text to the 
 advice and lineup. They have up to three quilters and four divisions, with shared and paid work,
 ties, thin classes, folds, classes for several divisions, and renamed, new and old quilts. The
 warnings have a model of their own, and generated lists of makers go through every column and
-option. A script runs each command on 100,000 quilts, 300,000 ribbons and 5,000 entries, which takes
-about a second and 250 MB, and folds 5,000 classes into one, which takes two. Another adds the
-library to a new project and calls it.
+option. Ditto marks are drawn for any cells of the CSV files, zeros start at each of their bytes,
+and each direction mark goes through every report. A script runs each command on 100,000 quilts,
+300,000 ribbons and 5,000 entries, which takes about a second and 250 MB, and folds 5,000 classes
+into one, which takes two. Another adds the library to a new project and calls it.
 
 ## Limits
 - Other stray quotation marks can still join two rows without a warning, as when one note is `"big`
