@@ -307,7 +307,8 @@ fn model_request(history: History, quilt: Str, class: Str) -> Seat {
 // Returns the open classes, less each that another of them folds into.
 fn model_destinations(history: History, id: Int, skill: Skill) -> List<Text> {
   open = model_classes(history, id, skill)
-  open.filter(name => not open.any(other => model_class(history, other).fold_into == name))
+  folding = history.policy.classes().filter(class => open.has(class.name))
+  open.filter(name => not folding.any(other => other.fold_into == name))
 }
 
 fn model_refusal(history: History, seats: [Seat], asked: Seat) -> Text? {
