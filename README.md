@@ -115,8 +115,8 @@ so may a `Maker` that you pass to the library.
 
 Wherever names and ids are matched, case makes no difference, and nor do the spaces beside a full
 stop, a hyphen or an apostrophe, of any style. So `A.B. LEE` is `A. B. Lee`. A dotless `ı` matches
-`I`, and so `i` too. Accents, the dot of `İ`, the marks themselves and the space in `De Vries` still
-count, so other spellings, such as `A B Lee`, make a new quilter.
+`I`, and so `i` too. Accents, the dot of `İ`, the marks themselves and the space in `De Vries`
+count, so other spellings, such as `A B Lee`, still make a new quilter.
 
 **ribbons.csv** has a row for each ribbon: its `year`, `fair`, `class`, the `skill` that was judged,
 the number of `entrants`, the `place`, and the id of the `quilt`.
@@ -230,7 +230,8 @@ time.
 ## What's only tested
 - Reading the files and the command line, and refusing joined makers, stand-ins, ditto marks and
   zero bytes.
-- Matching names, which is tried with every letter, space, mark and unseen character that Unicode has.
+- Matching names, which is tried with every letter, space, punctuation mark and unseen character
+  that Unicode has.
 - That `lookalikes` lists a quilt for the same makers and year alone, or for an id used as a name,
   and that it lists none without a maker in common.
 - Which other quilt a warning below the table names, and that no needless one is given there.
