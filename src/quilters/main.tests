@@ -1,8 +1,9 @@
-// These tests run the real main on a simulated machine.
+// The tests in this folder run the real main on a simulated machine. Each other file has one
+// subject, and this one begins with the helpers that they share.
 import server/scenarios { CommandResult, run_command, write_file }
 import /samples { example_entries, example_quilts, example_ribbons, example_rules }
 
-fn with_example(scene: fn()) {
+pub fn with_example(scene: fn()) {
   files: List<(Str, [u8])> = [
     ("fair/rules.json", example_rules),
     ("fair/quilts.csv", example_quilts),
@@ -11,10 +12,51 @@ fn with_example(scene: fn()) {
   scenarios.run(main, autostart: false, files: files, scene)
 }
 
-fn printed(lines: Str) -> CommandResult { CommandResult { stdout: "{lines}\n" } }
+pub fn printed(lines: Str) -> CommandResult { CommandResult { stdout: "{lines}\n" } }
 
-fn refused(exit_code: u8, message: Str) -> CommandResult {
+pub fn refused(exit_code: u8, message: Str) -> CommandResult {
   CommandResult { exit_code, stderr: "quilters: {message}\n" }
+}
+
+// One command line for each command.
+pub const commands: [Str] = [
+  "standings",
+  "quilts",
+  "entry Q4",
+  "new-entry Tulip --finished 2027 --pieced-by Eve",
+  "lineup",
+]
+
+// Leaves out the table's padding.
+pub fn standings_rows() -> List<Text> {
+  run_command("fair standings").stdout.lines().map(row => row.words().list().join(" "))
+}
+
+// Runs `lineup` on these rows, after adding any quilts to the example's.
+pub fn lineup_of(rows: [Str], more_quilts: Str = "") -> Text {
+  write_file("fair/quilts.csv", example_quilts + more_quilts)
+  write_file("fair/entries.csv", "quilt,class\n" + rows.join("\n"))
+  result = run_command("fair lineup")
+  expect result.exit_code == 0 and result.stderr == ""
+  result.stdout
+}
+
+// Returns what follows the report's blank line.
+pub fn ending_of(report: Str) -> Text { (report.cut_text("\n\n").1 else "").trim_suffix("\n") }
+
+pub const intermediate = "102 Intermediate piecing"
+pub const master = "103 Master piecing"
+
+// The example's rules, with Master piecing open to Intermediate too.
+pub fn wider_rules() -> Text {
+  example_rules.replace(
+    `["Advanced", "Professional"]`,
+    `["Intermediate", "Advanced", "Professional"]`,
+  )
+}
+
+pub fn with_fold(rules: Str, class: Str, into: Str) -> Text {
+  rules.replace("\"name\": \"{class}\",", "\"name\": \"{class}\", \"fold_into\": \"{into}\",")
 }
 
 test "standings gives each quilter's division in each skill" with scenarios {
@@ -202,23 +244,9 @@ test "a new quilt's classes don't depend on its name, whatever is on record" wit
 
 const maker_options: [Str] = ["--pieced-by", "--stitched-by", "--paid-piecer", "--paid-stitcher"]
 
-// One command line for each command.
-const commands: [Str] = [
-  "standings",
-  "quilts",
-  "entry Q4",
-  "new-entry Tulip --finished 2027 --pieced-by Eve",
-  "lineup",
-]
-
 fn joined_makers(name: Str, join: Str) -> Text {
   "{name} may be more than one maker, so put semicolons between makers,"
     + " or write one maker's name without \"{join}\""
-}
-
-// Leaves out the table's padding.
-fn standings_rows() -> List<Text> {
-  run_command("fair standings").stdout.lines().map(row => row.words().list().join(" "))
 }
 
 test "new-entry doesn't take joined makers for one new beginner" with scenarios {
@@ -538,18 +566,6 @@ test "new-entry warns of a quilt with the same makers in its own year alone" wit
   })
 }
 
-// Runs `lineup` on these rows, after adding any quilts to the example's.
-fn lineup_of(rows: [Str], more_quilts: Str = "") -> Text {
-  write_file("fair/quilts.csv", example_quilts + more_quilts)
-  write_file("fair/entries.csv", "quilt,class\n" + rows.join("\n"))
-  result = run_command("fair lineup")
-  expect result.exit_code == 0 and result.stderr == ""
-  result.stdout
-}
-
-// Returns what follows the report's blank line.
-fn ending_of(report: Str) -> Text { (report.cut_text("\n\n").1 else "").trim_suffix("\n") }
-
 const rose_and_tulip = "Q5,Rose,,2027,Anne Lee,,,\nQ6,Tulip,,2026,Bea Cho,Bea Cho,,\n"
 
 test "lineup lists each class's entrants, and then the rows that it moved or turned away"
@@ -739,27 +755,13 @@ test "a quilt that's moved in makes a class contested, and its forecast comes tr
   })
 }
 
-const intermediate = "102 Intermediate piecing"
-const master = "103 Master piecing"
 const open_piecing = "104 Open piecing"
-
-// The example's rules, with Master piecing open to Intermediate too.
-fn wider_rules() -> Text {
-  example_rules.replace(
-    `["Advanced", "Professional"]`,
-    `["Intermediate", "Advanced", "Professional"]`,
-  )
-}
 
 fn with_open_piecing(rules: Str) -> Text {
   last = `"divisions": ["Professional"] }`
   added = `{ "name": "104 Open piecing", "skill": "piecing",`
     + ` "divisions": ["Beginner", "Intermediate", "Advanced", "Professional"] }`
   rules.replace(last, "{last}, {added}")
-}
-
-fn with_fold(rules: Str, class: Str, into: Str) -> Text {
-  rules.replace("\"name\": \"{class}\",", "\"name\": \"{class}\", \"fold_into\": \"{into}\",")
 }
 
 const four_more_quilts = """
