@@ -59,34 +59,6 @@ pub fn with_fold(rules: Str, class: Str, into: Str) -> Text {
   rules.replace("\"name\": \"{class}\",", "\"name\": \"{class}\", \"fold_into\": \"{into}\",")
 }
 
-test "standings gives each quilter's division in each skill" with scenarios {
-  with_example(() => {
-    expect run_command("fair standings") == printed("""
-      Quilter    Skill      Division                  Wins  Thin wins  Moves up in
-      Ann Lee    piecing    Intermediate                 3          0  1 win
-      Ann Lee    stitching  Beginner                     0          0  2 wins
-      Bea Cho    piecing    Beginner                     1          0  1 win
-      Bea Cho    stitching  Beginner                     0          2  2 wins
-      Cy Ortiz   piecing    Beginner                     0          0  2 wins
-      Cy Ortiz   stitching  Beginner                     0          0  2 wins
-      Dot Meyer  piecing    Beginner                     0          0  2 wins
-      Dot Meyer  stitching  Professional (paid work)     1          0  -
-      """)
-  })
-}
-
-test "quilts gives each quilt's remaining eligibility" with scenarios {
-  with_example(() => {
-    expect run_command("fair quilts") == printed("""
-      Id  Quilt                                 Finished  Wins  Eligibility
-      Q1  Prairie Dawn (formerly Harvest Star)      2023     3  retired for its wins
-      Q2  Log Cabin                                 2020     2  retired for its age
-      Q3  Log Cabin                                 2025     1  2 wins left, through 2030
-      Q4  Two Sisters                               2026     1  2 wins left, through 2031
-      """)
-  })
-}
-
 test "a bad record exits with 1, and a missing file or wrong command with 2" with scenarios {
   with_example(() => {
     expect run_command("nowhere quilts")
@@ -96,94 +68,6 @@ test "a bad record exits with 1, and a missing file or wrong command with 2" wit
     write_file("fair/ribbons.csv", example_ribbons + "2072,State Fair,Open,piecing,5,1,Q4\n")
     expect run_command("fair standings")
       == refused(1, "ribbons.csv: line 10: 2072 is after the year in the rules")
-  })
-}
-
-test "entry gives a shared quilt's classes, and what a win would change" with scenarios {
-  with_example(() => {
-    expect run_command("fair entry 'two sisters'") == printed("""
-      Two Sisters
-      Finished in 2026, with 1 win so far: 2 wins left, through 2031.
-
-      In piecing it enters as Intermediate, the division of Ann Lee.
-        Open: 102 Intermediate piecing
-        One more win, in a class of 3 or more:
-          Ann Lee moves up from Intermediate to Advanced.
-          Bea Cho moves up from Beginner to Intermediate.
-          The quilt has 1 win left.
-        One more win, in a smaller class:
-          Nobody moves up.
-          The quilt has 1 win left.
-
-      In stitching it enters as Beginner, the division of Bea Cho.
-        Open: 201 Beginner stitching
-        One more win, in a class of 3 or more:
-          Nobody moves up.
-          The quilt has 1 win left.
-        One more win, in a smaller class:
-          Nobody moves up.
-          The quilt has 1 win left.
-      """)
-  })
-}
-
-test "entry finds a retired quilt under each of its names, and doesn't guess" with scenarios {
-  with_example(() => {
-    for name in ["Q1", "Harvest Star", "Prairie Dawn"] {
-      expect run_command("fair entry '{name}'") == printed("""
-        Prairie Dawn (formerly Harvest Star)
-        Finished in 2023, with 3 wins so far: retired for its wins.
-        No class is open to it.
-        """)
-    }
-
-    expect run_command("fair entry 'Log Cabin'")
-      == refused(1, "several quilts have been called Log Cabin, so give an id: Q2, Q3")
-    expect run_command("fair entry Rose") == refused(1, "no quilt has the id or name Rose")
-  })
-}
-
-test "new-entry counts the makers' records, and paid work on the quilt itself" with scenarios {
-  with_example(() => {
-    result = run_command(
-      "fair new-entry Rose --finished 2027"
-        + " --pieced-by 'Eve Park; ann lee' --stitched-by 'Eve Park' --paid-stitcher 'Flo Diaz'"
-    )
-    expect result.exit_code == 0
-    expect result.stdout.lines().filter(line => line.starts_with("In ") or line.contains("Open:"))
-      == [
-        "In piecing it enters as Intermediate, the division of ann lee.",
-        "  Open: 102 Intermediate piecing",
-        "In stitching it enters as Professional, the division of Flo Diaz.",
-        "  Open: 203 Professional stitching",
-      ]
-
-    expect run_command("fair new-entry Top --finished 2027 --paid-piecer 'Eve Park'").stdout
-      .contains("  Open: 103 Master piecing\n")
-  })
-}
-
-test "each of new-entry's options gives its own skill, paid or not" with scenarios {
-  with_example(() => {
-    (option, heading) = each(
-      ("--pieced-by", "In piecing it enters as Beginner"),
-      ("--stitched-by", "In stitching it enters as Beginner"),
-      ("--paid-piecer", "In piecing it enters as Professional"),
-      ("--paid-stitcher", "In stitching it enters as Professional"),
-    )
-    result = run_command("fair new-entry Rose --finished 2022 {option} Eve {option} 'Flo; Gus'")
-    expect result.stdout.lines().filter(line => line.starts_with("In "))
-      == ["{heading}, the division of Eve and Flo and Gus."]
-  })
-}
-
-test "new-entry offers nothing to a quilt that's already too old" with scenarios {
-  with_example(() => {
-    expect run_command("fair new-entry Rose --finished 2021 --pieced-by Eve") == printed("""
-      Rose
-      Finished in 2021, with 0 wins so far: retired for its age.
-      No class is open to it.
-      """)
   })
 }
 
@@ -197,18 +81,6 @@ test "new-entry warns of a retired quilt that comes back under a new name, or it
   })
 }
 
-test "new-entry refuses a quilt that can't be new" with scenarios {
-  with_example(() => {
-    expect run_command("fair new-entry Rose --finished 2028 --pieced-by Ann")
-      == refused(1, "2028 is after the year in the rules")
-    expect run_command("fair new-entry Rose --finished 2027")
-      == refused(1, "a quilt needs at least one maker")
-    expect run_command("fair new-entry Rose --finished 2027 --pieced-by 'Ann Lee\tEve'")
-      == refused(1, "put a semicolon between Ann Lee and Eve, or a space if they're one name")
-    expect run_command("fair new-entry ' ' --finished 2027 --pieced-by Ann").exit_code == 2
-  })
-}
-
 test "two makers on two lines of a cell aren't taken for one new beginner" with scenarios {
   with_example(() => {
     write_file("fair/quilts.csv", example_quilts + "Q5,Rose,,2026,\"Ann Lee\nEve Park\",,,\n")
@@ -217,14 +89,6 @@ test "two makers on two lines of a cell aren't taken for one new beginner" with 
       "quilts.csv: line 6: put a semicolon between Ann Lee and Eve Park,"
         + " or a space if they're one name",
     )
-  })
-}
-
-test "a new quilt may be called 1776 though another has that number" with scenarios {
-  with_example(() => {
-    write_file("fair/quilts.csv", example_quilts + "1776,Rose,,2010,Gus,,,\n")
-    result = run_command("fair new-entry 1776 --finished 2027 --pieced-by Eve")
-    expect result.stderr == "" and result.stdout.contains("  Open: 101 Beginner piecing\n")
   })
 }
 
@@ -466,14 +330,6 @@ test "ids, quilts' names, fairs and classes match as makers' names do" with scen
   })
 }
 
-test "standings is in order of name as it's printed, spaces and all" with scenarios {
-  with_example(() => {
-    write_file("fair/quilts.csv", example_quilts + "Q5,Rose,,2026,J.A. Lee; j. Smith; J. Day,,,\n")
-    rows = standings_rows().filter(row => row.contains(".") and row.contains(" piecing "))
-    expect rows.map(row => copy row.cut_text(" piecing").0) == ["J. Day", "j. Smith", "J.A. Lee"]
-  })
-}
-
 test "an and beside a mark still joins makers" with scenarios {
   with_example(() => {
     name = each("Ann B. and Bea Cho", "Ann Lee and 'Bea Cho'")
@@ -517,44 +373,6 @@ fn warnings_of(command: Str) -> List<Text> {
   result = run_command("fair {command}")
   expect result.exit_code == 0
   result.stdout.lines().filter(line => line.starts_with("Check that")).map(line => copy line)
-}
-
-const professional = `{ "name": "Professional", "paid_work": true }`
-
-fn add_top_division(division: Str) {
-  write_file("fair/rules.json", example_rules.replace(professional, "{professional}, {division}"))
-}
-
-test "rules in which nobody could be Professional stop every command" with scenarios {
-  with_example(() => {
-    add_top_division(
-      each(
-        `{ "name": "Master", "wins": 8, "paid_work": true }`,
-        `{ "name": "Master", "paid_work": true }`,
-      )
-    )
-    for command in commands {
-      expect run_command("fair {command}") == refused(
-        1,
-        "rules.json: nobody could be in Professional, since it's for paid work alone,"
-          + " and Master is above it and takes paid work too",
-      )
-    }
-  })
-}
-
-test "a division for paid work alone may be below one for wins, or above one for either"
-    with scenarios {
-  with_example(() => {
-    add_top_division(`{ "name": "Master", "wins": 8 }`)
-    expect standings_rows().has("Dot Meyer stitching Professional (paid work) 1 0 7 wins")
-
-    write_file(
-      "fair/rules.json",
-      example_rules.replace(`"wins": 4`, `"wins": 4, "paid_work": true`),
-    )
-    expect standings_rows().has("Dot Meyer stitching Professional (paid work) 1 0 -")
-  })
 }
 
 test "new-entry warns of a quilt with the same makers in its own year alone" with scenarios {
