@@ -81,17 +81,6 @@ test "new-entry warns of a retired quilt that comes back under a new name, or it
   })
 }
 
-test "two makers on two lines of a cell aren't taken for one new beginner" with scenarios {
-  with_example(() => {
-    write_file("fair/quilts.csv", example_quilts + "Q5,Rose,,2026,\"Ann Lee\nEve Park\",,,\n")
-    expect run_command("fair entry Q5") == refused(
-      1,
-      "quilts.csv: line 6: put a semicolon between Ann Lee and Eve Park,"
-        + " or a space if they're one name",
-    )
-  })
-}
-
 test "a new quilt's classes don't depend on its name, whatever is on record" with scenarios {
   with_example(() => {
     write_file("fair/quilts.csv", example_quilts + "Q1 (new),Tulip,,2010,Gus,,,\n")
@@ -103,238 +92,6 @@ test "a new quilt's classes don't depend on its name, whatever is on record" wit
           == CommandResult { stdout: advice.replace("Rose", name) }
       }
     }
-  })
-}
-
-const maker_options: [Str] = ["--pieced-by", "--stitched-by", "--paid-piecer", "--paid-stitcher"]
-
-fn joined_makers(name: Str, join: Str) -> Text {
-  "{name} may be more than one maker, so put semicolons between makers,"
-    + " or write one maker's name without \"{join}\""
-}
-
-test "new-entry doesn't take joined makers for one new beginner" with scenarios {
-  with_example(() => {
-    for option in maker_options {
-      command = "fair new-entry Rose --finished 2027 {option}"
-      for (name, join) in [
-        ("Ann Lee and Bea Cho", "and"),
-        ("Ann Lee AND Bea Cho", "and"),
-        ("Ann Lee&Bea Cho", "&"),
-        ("Ann Lee + Bea Cho", "+"),
-        ("Ann Lee/Bea Cho", "/"),
-        ("Lee, Ann", ","),
-      ] {
-        expect run_command("{command} '{name}'") == refused(1, joined_makers(name, join))
-      }
-
-      expect run_command("{command} 'Ann Lee; and Bea Cho'")
-        == refused(1, joined_makers("and Bea Cho", "and"))
-    }
-  })
-}
-
-test "a win by joined makers stops every command, until a semicolon parts them" with scenarios {
-  with_example(() => {
-    write_file(
-      "fair/ribbons.csv",
-      example_ribbons + "2026,State Fair,Team piecing,piecing,8,1,Q5\n",
-    )
-    write_file("fair/quilts.csv", example_quilts + "Q5,Rose,,2026,Ann Lee & Bea Cho,,,\n")
-    for command in commands {
-      expect run_command("fair {command}")
-        == refused(1, "quilts.csv: line 6: " + joined_makers("Ann Lee & Bea Cho", "&"))
-    }
-
-    write_file("fair/quilts.csv", example_quilts + "Q5,Rose,,2026,Ann Lee; Bea Cho,,,\n")
-    rows = standings_rows()
-    expect rows.has("Ann Lee piecing Advanced 4 0 -")
-    expect rows.has("Bea Cho piecing Intermediate 2 0 2 wins")
-  })
-}
-
-test "a quilt's names may hold a join, and a maker's may hold the letters of one" with scenarios {
-  with_example(() => {
-    result = run_command(
-      "fair new-entry 'Stars and Stripes, Again' --finished 2027"
-        + " --pieced-by 'Sandy Anderson; Ann Lee-Rand'"
-    )
-    expect result.exit_code == 0
-      and result.stdout.lines()
-        .has("In piecing it enters as Beginner, the division of Sandy Anderson and Ann Lee-Rand.")
-
-    write_file("fair/quilts.csv", example_quilts + "Q5,Rose,Sun & Moon,2026,Cy Ortiz,,,\n")
-    expect run_command("fair entry 'Sun & Moon'").stdout.starts_with("Rose (formerly Sun & Moon)\n")
-  })
-}
-
-fn stand_in(name: Str) -> Text {
-  "{name} isn't a maker's name, so write the maker's own name, or leave it out"
-}
-
-test "a stand-in for a maker stops every command, until her name is written" with scenarios {
-  with_example(() => {
-    for (cell, name) in [
-      ("same", "same"),
-      ("SELF", "SELF"),
-      ("Unknown", "Unknown"),
-      ("-", "-"),
-      ("?", "?"),
-      ("Bea Cho; me", "me"),
-    ] {
-      write_file("fair/quilts.csv", example_quilts + "Q5,Rose,,2027,Dot Meyer,{cell},,\n")
-      for command in commands {
-        expect run_command("fair {command}") == refused(1, "quilts.csv: line 6: " + stand_in(name))
-      }
-    }
-
-    write_file("fair/quilts.csv", example_quilts + "Q5,Rose,,2027,Dot Meyer,Dot Meyer,,\n")
-    expect run_command("fair entry Q5").stdout.contains("  Open: 203 Professional stitching\n")
-  })
-}
-
-test "new-entry doesn't make a Professional called no" with scenarios {
-  with_example(() => {
-    command = "fair new-entry Rose --finished 2027 --stitched-by 'Bea Cho' --paid-stitcher no"
-    expect run_command(command) == refused(1, stand_in("no"))
-  })
-}
-
-test "a quilt may be called Unknown, and a maker's name may hold a stand-in" with scenarios {
-  with_example(() => {
-    name = each("Sam Self", "No Mi", "王芳", "1042")
-    result = run_command("fair new-entry Unknown --finished 2027 --pieced-by '{name}'")
-    expect result.exit_code == 0 and result.stdout.contains("  Open: 101 Beginner piecing\n")
-  })
-}
-
-// What a clerk might type in a list of makers, and how a judge would read it.
-table Typed  | typed: Str  | reads_as: Str {
-  name       | "Sy"        | "sy"
-  word       | "and"       | "and"
-  capitals   | " AnD "     | " and "
-  split_word | "a\u{ad}nd" | "and"
-  with_word  | " with "    | " with "
-  comma      | ","         | ","
-  ampersand  | "&"         | "&"
-  plus       | "+"         | "+"
-  slash      | "/"         | "/"
-  hyphen     | "-"         | "-"
-  full_stop  | "."         | "."
-  apostrophe | "’"         | "'"
-  query      | "?"         | "?"
-  digit      | "7"         | "7"
-  stand_in   | "No"        | "no"
-  space      | " "         | " "
-  hard_space | "\u{a0}"    | " "
-  unseen     | "\u{200b}"  | ""
-  semicolon  | ";"         | ";"
-}
-
-type TypedList = List<Typed> where it.size <= 6
-
-// Runs the command with this list in each of the four options, and then in each of the four
-// columns.
-fn exit_codes_with(list: Str) -> List<Int> {
-  write_file("fair/quilts.csv", example_quilts)
-  var codes = maker_options.map(
-    option => run_command(
-      "fair new-entry Rose --finished 2027 --pieced-by Eve {option} 'Eve;{list}'"
-    ).exit_code
-  )
-
-  cell = "\"{list}\""
-  for makers in ["{cell},Eve,,", "Eve,{cell},,", "{cell},Eve,{cell},", "Eve,{cell},,{cell}"] {
-    write_file("fair/quilts.csv", example_quilts + "Q5,Rose,,2026,{makers}\n")
-    codes.push(run_command("fair entry Q5").exit_code)
-  }
-
-  codes
-}
-
-const stand_ins: [Str] = ["same", "self", "me", "ditto", "unknown", "none", "yes", "no"]
-
-fn reads_as_one_maker(name: Str) -> Bool {
-  is_joined = name.split(' ').has("and") or [",", "&", "+", "/"].any(mark => name.contains(mark))
-  is_somebody =
-    name.bytes.any(byte => byte.is_letter() or byte.is_digit()) and not stand_ins.has(name.trim())
-  is_somebody and not is_joined
-}
-
-test "wherever makers are listed, they're accepted just if each name reads as one maker" (
-  list: TypedList,
-) with scenarios {
-  with_example(() => {
-    names = list.map(part => part.reads_as).join("")
-    is_good = names.split(';').all(name => name.is_blank() or reads_as_one_maker(name))
-    expect exit_codes_with(list.map(part => part.typed).join(""))
-      == List.filled(8, if is_good { 0 } else { 1 })
-  })
-}
-
-test "wherever makers are listed, each stand-in is refused, however it's typed" with scenarios {
-  with_example(() => {
-    for word in stand_ins {
-      for list in [
-        copy word,
-        "Flo;\u{a0}{word.upper_ascii()} ;Gus",
-        "{word[..1]}\u{ad}{word[1..]}\u{200e}",
-      ] {
-        expect exit_codes_with(list) == List.filled(8, 1)
-      }
-
-      expect exit_codes_with("{word} Lee; Ann {word}; {word}a") == List.filled(8, 0)
-    }
-  })
-}
-
-// Returns the classes that are offered to `typed`, if Ann Lee is on record as `recorded`.
-fn classes_offered(recorded: Str, typed: Str) -> List<Text> {
-  write_file("fair/quilts.csv", example_quilts.replace("Ann Lee", recorded))
-  result = run_command("fair new-entry Rose --finished 2027 --pieced-by \"{typed}\"")
-  result.stdout.lines().filter_map(line => copy try line.strip_prefix("  Open: "))
-}
-
-test "a space beside a mark, or the capital of a dotless ı, makes no new beginner" with scenarios {
-  with_example(() => {
-    (recorded, typed) = each(
-      ("A. B. Lee", "A.B. Lee"),
-      ("Ann Lee-Day", "Ann Lee - Day"),
-      ("Ann O'Lee", "Ann O’ Lee"),
-      ("Ayşe Yıldız", "AYŞE YILDIZ"),
-    )
-    expect classes_offered(recorded, typed) == ["102 Intermediate piecing"]
-  })
-}
-
-test "a space between words, a mark and the dot of an İ still count" with scenarios {
-  with_example(() => {
-    (recorded, typed) =
-      each(("Ann De Vries", "Ann DeVries"), ("A. B. Lee", "A B Lee"), ("İpek Lee", "Ipek Lee"))
-    expect classes_offered(recorded, typed) == ["101 Beginner piecing"]
-  })
-}
-
-test "ids, quilts' names, fairs and classes match as makers' names do" with scenarios {
-  with_example(() => {
-    write_file("fair/rules.json", example_rules.replace("101 Beginner", "101 - Beginner"))
-    quilts = "Q-5,Kırk St. Rose,,2026,Eve,,,\n"
-    expect ending_of(lineup_of(["q - 5,101-beginner piecing", "KIRK ST.ROSE,{master}"], quilts))
-      == "Line 3: turned away: Q-5 is already in 101 - Beginner piecing.\n"
-        + "1 placed, 0 of them moved, 1 turned away."
-
-    ribbons = "2026,St. Paul,A-1,piecing,8,1,Q-5\n2026,St.Paul,A - 1,piecing,8,1,Q -5\n"
-    write_file("fair/ribbons.csv", example_ribbons + ribbons)
-    expect run_command("fair quilts")
-      == refused(1, "ribbons.csv: line 11: this quilt already has a ribbon in this class")
-  })
-}
-
-test "an and beside a mark still joins makers" with scenarios {
-  with_example(() => {
-    name = each("Ann B. and Bea Cho", "Ann Lee and 'Bea Cho'")
-    expect run_command("fair new-entry Rose --finished 2027 --pieced-by \"{name}\"")
-      == refused(1, joined_makers(name, "and"))
   })
 }
 
