@@ -1,5 +1,8 @@
 // Small generated histories, and the judges' files that describe them.
 import json
+import ./ledger { Ledger }
+import ./placements { Request }
+import ./quilters
 import ./rules { Class, Division, Rules, Skill }
 
 pub const fair_year = 2027
@@ -131,7 +134,11 @@ pub fn History.possible(self) -> History {
   History { policy: @policy.possible(), pieces, contests }
 }
 
-pub fn History.rules_json(self) -> Text {
+pub fn History.ledger(self) -> Ledger {
+  quilters.load(@rules_json(), @quilts_csv(), @ribbons_csv())
+}
+
+fn History.rules_json(self) -> Text {
   var divisions: List<Division> = [Division { name: "0" }]
   for at, step in @policy.steps {
     wins = @policy.wins_needed(at + 1)
@@ -207,6 +214,10 @@ pub fn History.class_cell(self, form: Form) -> Text {
   }
 }
 
-pub fn History.entries_csv(self, forms: [Form]) -> Text {
+pub fn History.requests(self, forms: [Form]) -> List<Request> {
+  quilters.load_entries(@entries_csv(forms))
+}
+
+fn History.entries_csv(self, forms: [Form]) -> Text {
   "quilt,class\n" + forms.map(form => "{@quilt_cell(form)},{@class_cell(form)}\n").join("")
 }

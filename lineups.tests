@@ -6,12 +6,11 @@ import ./names { key_of }
 import ./quilters
 import ./quilts { Role }
 import ./rules { Skill }
-import ./samples { award, blue, made_by, piecer, sample_ledger, stitcher }
+import ./samples { award, blue, made_by, outcomes_of, piecer, sample_ledger, stitcher }
 
 fn lined_up(drawn: History, forms: [Form]) -> (Ledger, List<Request>, Lineup) {
   history = drawn.possible()
-  ledger = quilters.load(history.rules_json(), history.quilts_csv(), history.ribbons_csv())
-  requests = quilters.load_entries(history.entries_csv(forms))
+  (ledger, requests) = (history.ledger(), history.requests(forms))
   lineup = line_up(ledger, requests)
   (ledger, requests, lineup)
 }
@@ -70,14 +69,6 @@ test "recording any entrant's win, at its class's size, changes just what the li
   }
 }
 
-// Returns each row's outcome, in terms that don't depend on the classes' folds.
-fn before_folding(lineup: Lineup) -> List<Text> {
-  lineup.decisions.map(decision => match decision.outcome {
-    :placed(placement) => "{placement.id} in {placement.before_folding().name}"
-    :turned_away(reason) => "{reason}"
-  })
-}
-
 test "the rows are decided as they are with no fold_into, and then nothing is folded" (
   drawn: History,
   forms: [Form],
@@ -94,7 +85,7 @@ test "the rows are decided as they are with no fold_into, and then nothing is fo
 
   (ledger, _, _) = lined_up(History { ..drawn, policy: Policy { ..drawn.policy, folds: [] } }, [])
   plain = line_up(ledger, chosen)
-  expect before_folding(lineup) == before_folding(plain)
+  expect outcomes_of(lineup.decisions) == outcomes_of(plain.decisions)
   expect plain.decisions.all(decision => decision.placement()?.folded_from is none)
 }
 
@@ -113,7 +104,7 @@ test "giving a class a new one to fold into changes no row's decision" (
   rules.classes.push(Class { ..rules.classes[thin], name: "Open" })
   rules.classes[thin].fold_into = "Open"
   with_fold = quilters.load(json.encode(rules), simple.quilts_csv(), simple.ribbons_csv())
-  expect before_folding(line_up(with_fold, requests)) == before_folding(plain)
+  expect outcomes_of(line_up(with_fold, requests).decisions) == outcomes_of(plain.decisions)
 }
 
 test "the last row can make the first one's win count, and each forecast is for that win alone" {

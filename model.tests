@@ -4,7 +4,6 @@ import ./advice
 import ./entries { Entry }
 import ./forecasts { forecast }
 import ./histories { Contest, Few, Form, History, Placing, Policy, Small, fair_year }
-import ./ledger { Ledger }
 import ./lineup_report
 import ./lineups { line_up }
 import ./lookup
@@ -77,10 +76,6 @@ fn model_classes(history: History, id: Int, skill: Skill) -> List<Text> {
 
 fn role(person: Int, skill: Skill) -> Role { Role { quilter: key_of("P{person}"), skill } }
 
-fn load(history: History) -> Ledger {
-  quilters.load(history.rules_json(), history.quilts_csv(), history.ribbons_csv())
-}
-
 test "rules are refused just if some division would stay empty" (policy: Policy) {
   history = History { policy, pieces: [], contests: [] }
   var reached = Set<Int>()
@@ -91,15 +86,15 @@ test "rules are refused just if some division would stay empty" (policy: Policy)
   }
 
   if reached.size > policy.steps.size {
-    _ = load(history)
+    _ = history.ledger()
   } else {
-    expect load(history) fails quilters.BadRecord { source: :rules, .. }
+    expect history.ledger() fails quilters.BadRecord { source: :rules, .. }
   }
 }
 
 test "divisions and open classes match the model" (drawn: History) {
   history = drawn.possible()
-  ledger = load(history)
+  ledger = history.ledger()
   for skill in Skill.all {
     for person in 0..3 {
       expect ledger.level(role(person, skill)) == model_level(history, person, skill)
@@ -114,7 +109,7 @@ test "divisions and open classes match the model" (drawn: History) {
 
 test "forecasts match the model" (drawn: History, judged: Skill, place: Small, unplaced: Few) {
   history = drawn.possible()
-  ledger = load(history)
+  ledger = history.ledger()
   for id, piece in history.pieces {
     if piece.makers(judged).is_empty() { continue }
     contest = Contest {
@@ -199,7 +194,7 @@ fn rows_of(printed: Str) -> List<Text> {
 
 test "the printed tables match the model" (drawn: History) {
   history = drawn.possible()
-  ledger = load(history)
+  ledger = history.ledger()
   expect rows_of(reports.standings(ledger)) == model_standings(history)
   expect rows_of(reports.eligibilities(ledger))
     == List.filled_by(history.pieces.size, id => {
@@ -248,7 +243,7 @@ fn model_advice(history: History, id: Int, skill: Skill) -> List<Text> {
 // warnings.tests has the warning about lookalikes.
 test "the advice on a quilt matches the model, under its first name" (drawn: History) {
   history = drawn.possible()
-  ledger = load(history)
+  ledger = history.ledger()
   for id, piece in history.pieces {
     wins = model_quilt_wins(history, id).with_noun("win")
     var expected: List<Text> = [
@@ -420,7 +415,7 @@ fn model_lineup(history: History, forms: [Form]) -> List<Text> {
 
 test "the printed lineup matches the model" (drawn: History, forms: [Form]) {
   history = drawn.possible()
-  ledger = load(history)
-  lineup = line_up(ledger, quilters.load_entries(history.entries_csv(forms)))
+  ledger = history.ledger()
+  lineup = line_up(ledger, history.requests(forms))
   expect lineup_report.describe(ledger, lineup) == model_lineup(history, forms).join("\n") + "\n"
 }

@@ -1,15 +1,11 @@
 import ./ledger { Ledger }
 import ./quilts { Description }
 import ./rules { Rules }
-import ./samples { made_by, piecer, sample_ledger, sample_rules, stitcher }
+import ./samples { made_by, outcomes_of, piecer, sample_ledger, sample_rules, stitcher }
 
-// Returns each row's class, or the reason that it has none.
 fn outcomes(ledger: Ledger, rows: [(Str, Str)]) -> List<Text> {
   requests = rows.map(((quilt, class)) => Request { line: 2, quilt, class })
-  decide(Catalog(ledger), requests).map(decision => match decision.outcome {
-    :placed(placement) => "{placement.id} in {placement.class.name}"
-    :turned_away(reason) => "{reason}"
-  })
+  outcomes_of(decide(Catalog(ledger), requests))
 }
 
 // Ann, a beginner, pieced Q1. The rules have these piecing classes, each for one division.

@@ -17,6 +17,15 @@ fn problem(
   none
 }
 
+// The example's files, in the order of `Source`.
+const example_files: [Str] = [example_rules, example_quilts, example_ribbons, example_entries]
+
+// Loads the example with this text in place of one of its files.
+fn problem_with(source: Source, text: Str) -> Text? {
+  files = Source.all.map(other => if other == source { text } else { example_files[Int(other)] })
+  problem(files[0], files[1], files[2], files[3])
+}
+
 test "the example loads, with its shared work, paid work and former names" {
   ledger = load(example_rules, example_quilts, example_ribbons)
   expect ledger.credit(piecing("Ann Lee")) == Credit { wins: 3 }
@@ -98,12 +107,10 @@ test "a file without its header isn't an empty history" {
 }
 
 test "a damaged file loads or is refused, and never panics" (source: Source, at: u16, byte: u8?) {
-  var files: List<Text> = [example_rules, example_quilts, example_ribbons, example_entries]
-  var damaged = copy files[Int(source)].bytes
+  var damaged = copy example_files[Int(source)].bytes
   index = Int(at) % damaged.size
   if byte is some(new) { damaged[index] = new } else { damaged.truncate(index) }
-  files[Int(source)] = damaged.utf8_lossy()
-  _ = problem(files[0], files[1], files[2], files[3])
+  _ = problem_with(source, damaged.utf8_lossy())
 }
 
 test "a cell that looks empty is empty" {
@@ -234,14 +241,12 @@ test "a quilt's names may be stand-ins, and so may a maker who is passed singly"
 
 // The cells of one of the example's CSV files, with an extra column.
 fn cells_of(source: Source) -> List<List<Text>> {
-  file = [example_rules, example_quilts, example_ribbons, example_entries][Int(source)]
+  file = example_files[Int(source)]
   file.lines().map(line => "{line},notes".split(',').map(cell => copy cell))
 }
 
 fn problem_in(source: Source, rows: [List<Text>], ending: Str) -> Text? {
-  var files: List<Text> = [example_rules, example_quilts, example_ribbons, example_entries]
-  files[Int(source)] = "\u{feff}" + rows.map(row => row.join(",") + ending).join("")
-  problem(files[0], files[1], files[2], files[3])
+  problem_with(source, "\u{feff}" + rows.map(row => row.join(",") + ending).join(""))
 }
 
 fn is_about_a_ditto(message: Text?, source: Source, line: Int) -> Bool {

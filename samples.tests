@@ -1,6 +1,7 @@
-// Values that several modules' tests share.
+// Values and helpers that several modules' tests share.
 import ./contests { Award }
 import ./ledger { Ledger }
+import ./placements { Decision }
 import ./quilts { Description, Maker, Role }
 import ./rules { Class, Division, Positive, Ribbon, Rules, Skill }
 
@@ -57,6 +58,15 @@ pub fn sample_ledger() -> Ledger {
   for n in 0..3 { ledger.add_award(award("Q1", blue(:piecing), "Class {n}")) }
   ledger.add_award(award("Q2", blue(:piecing)))
   ledger
+}
+
+// Returns the class that each row was placed in, before any folding, or the reason that it has
+// none.
+pub fn outcomes_of(decisions: [Decision]) -> List<Text> {
+  decisions.map(decision => match decision.outcome {
+    :placed(placement) => "{placement.id} in {placement.before_folding().name}"
+    :turned_away(reason) => "{reason}"
+  })
 }
 
 pub const example_rules: Str = embed "example/rules.json"
