@@ -36,12 +36,12 @@ pub data Policy {
 // A quilt. `work` has each of three people's piecing, and then each one's stitching.
 pub data Piece { age: Few, work: [Work; 6], is_renamed: Bool }
 
-pub data Placing { piece: Size, place: Small }
+pub data Prize { piece: Size, place: Small }
 
 // One class at a past fair, and the ribbons that it gave.
-pub data Contest { skill: Skill, years_ago: Few, unplaced: Few, placings: List<Placing> }
+pub data PastClass { skill: Skill, years_ago: Few, unplaced: Few, prizes: List<Prize> }
 
-pub data History { policy: Policy, pieces: List<Piece>, contests: List<Contest> }
+pub data History { policy: Policy, pieces: List<Piece>, past_classes: List<PastClass> }
 
 pub fn Step.takes_paid_work(self) -> Bool { @paid_work or @more_wins is none }
 
@@ -97,8 +97,8 @@ pub fn Piece.makers(self, skill: Skill) -> List<Int> {
 
 pub fn Piece.people(self) -> List<Int> { @makers(:piecing) + @makers(:stitching) }
 
-pub fn Contest.entrants(self) -> Int {
-  max(@placings.size, @placings.map(placing => Int(placing.place)).max() else 1) + @unplaced
+pub fn PastClass.entrants(self) -> Int {
+  max(@prizes.size, @prizes.map(prize => Int(prize.place)).max() else 1) + @unplaced
 }
 
 // Above a division for paid work alone, the rules only allow ones for wins alone.
@@ -117,21 +117,21 @@ fn Policy.possible(self) -> Policy {
 // before the quilt was finished.
 pub fn History.possible(self) -> History {
   pieces = @pieces.filter(piece => piece.work.any(work => work != :nothing))
-  contests = @contests.map(drawn => {
-    var contest = Contest { ..drawn, placings: [] }
-    for placing in drawn.placings {
+  past_classes = @past_classes.map(drawn => {
+    var past = PastClass { ..drawn, prizes: [] }
+    for prize in drawn.prizes {
       if pieces.is_empty() { break }
-      id = placing.piece % pieces.size
-      if pieces[id].makers(contest.skill).is_empty() { continue }
-      if contest.placings.any(earlier => earlier.piece == id) { continue }
-      contest.placings.push(Placing { ..placing, piece: id })
-      contest.years_ago = min(contest.years_ago, pieces[id].age)
+      id = prize.piece % pieces.size
+      if pieces[id].makers(past.skill).is_empty() { continue }
+      if past.prizes.any(earlier => earlier.piece == id) { continue }
+      past.prizes.push(Prize { ..prize, piece: id })
+      past.years_ago = min(past.years_ago, pieces[id].age)
     }
 
-    contest
+    past
   })
 
-  History { policy: @policy.possible(), pieces, contests }
+  History { policy: @policy.possible(), pieces, past_classes }
 }
 
 pub fn History.ledger(self) -> Ledger {
@@ -178,10 +178,10 @@ pub fn History.quilts_csv(self) -> Text {
 // Two fairs use the same names for their classes.
 pub fn History.ribbons_csv(self) -> Text {
   var text = "year,fair,class,skill,entrants,place,quilt\n"
-  for n, contest in @contests {
-    for placing in contest.placings {
-      text.add("{fair_year - contest.years_ago},Fair {n % 2},Class {n / 2},{contest.skill.name},")
-      text.add("{contest.entrants()},{placing.place},{placing.piece}\n")
+  for n, past in @past_classes {
+    for prize in past.prizes {
+      text.add("{fair_year - past.years_ago},Fair {n % 2},Class {n / 2},{past.skill.name},")
+      text.add("{past.entrants()},{prize.place},{prize.piece}\n")
     }
   }
 

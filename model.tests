@@ -3,7 +3,7 @@
 import ./advice
 import ./entries { Entry }
 import ./forecasts { forecast }
-import ./histories { Contest, Few, Form, History, Placing, Policy, Small, fair_year }
+import ./histories { PastClass, Few, Form, History, Prize, Policy, Small, fair_year }
 import ./lineup_report
 import ./lineups { line_up }
 import ./lookup
@@ -17,11 +17,11 @@ data Win { piece: Int, skill: Skill, is_thin: Bool }
 
 fn all_wins(history: History) -> List<Win> {
   var wins = List<Win>()
-  for contest in history.contests {
-    is_thin = contest.entrants() < history.policy.min_entrants
-    for placing in contest.placings {
-      if placing.place > history.policy.winning_places { continue }
-      wins.push(Win { piece: placing.piece, skill: contest.skill, is_thin })
+  for past in history.past_classes {
+    is_thin = past.entrants() < history.policy.min_entrants
+    for prize in past.prizes {
+      if prize.place > history.policy.winning_places { continue }
+      wins.push(Win { piece: prize.piece, skill: past.skill, is_thin })
     }
   }
 
@@ -77,7 +77,7 @@ fn model_classes(history: History, id: Int, skill: Skill) -> List<Text> {
 fn role(person: Int, skill: Skill) -> Role { Role { quilter: key_of("P{person}"), skill } }
 
 test "rules are refused just if some division would stay empty" (policy: Policy) {
-  history = History { policy, pieces: [], contests: [] }
+  history = History { policy, pieces: [], past_classes: [] }
   var reached = Set<Int>()
 
   // No generated division asks for more than nine wins.
@@ -112,16 +112,11 @@ test "forecasts match the model" (drawn: History, judged: Skill, place: Small, u
   ledger = history.ledger()
   for id, piece in history.pieces {
     if piece.makers(judged).is_empty() { continue }
-    contest = Contest {
-      skill: judged,
-      years_ago: 0,
-      unplaced,
-      placings: [Placing { piece: id, place }],
-    }
+    past = PastClass { skill: judged, years_ago: 0, unplaced, prizes: [Prize { piece: id, place }] }
 
-    later = History { ..history, contests: history.contests + [contest] }
+    later = History { ..history, past_classes: history.past_classes + [past] }
 
-    ribbon = Ribbon { skill: judged, place, entrants: contest.entrants() }
+    ribbon = Ribbon { skill: judged, place, entrants: past.entrants() }
     outcome = forecast(Entry(ledger, "{id}"), ribbon)
     expect (outcome.eligibility is :retired(_)) == model_is_retired(later, id)
     for skill in Skill.all {
@@ -204,9 +199,9 @@ test "the printed tables match the model" (drawn: History) {
 }
 
 fn model_changes(history: History, id: Int, skill: Skill, entrants: Int) -> List<Text> {
-  placings: List<Placing> = [Placing { piece: id, place: 1 }]
-  win = Contest { skill, years_ago: 0, unplaced: entrants - 1, placings }
-  later = History { ..history, contests: history.contests + [win] }
+  prizes: List<Prize> = [Prize { piece: id, place: 1 }]
+  win = PastClass { skill, years_ago: 0, unplaced: entrants - 1, prizes }
+  later = History { ..history, past_classes: history.past_classes + [win] }
   var lines = List<Text>()
   for person in 0..3 {
     (from, to) = (model_level(history, person, skill), model_level(later, person, skill))
@@ -365,7 +360,7 @@ fn model_entrant(history: History, id: Int, skill: Skill, entrants: Int) -> List
     lines.push("    Check that it isn't {other}, {summary}.")
   }
 
-  has_ribbon = history.contests.any(contest => contest.placings.any(won => won.piece == id))
+  has_ribbon = history.past_classes.any(past => past.prizes.any(won => won.piece == id))
   for person in piece.makers(skill) {
     if not has_ribbon and history.pieces.count(made => made.people().has(person)) == 1 {
       lines.push("    Check that P{person} is new: no other quilt lists that name.")
