@@ -175,6 +175,13 @@ test "an empty row of any width, on any line, changes only the later lines' numb
     == "quilts.csv: line 7: a quilt's id can't be blank"
 }
 
+test "a row of quoted empty cells is refused above the header, or if it's too narrow" {
+  expect problem(ribbons: `"","","","","","",""` + "\n" + example_ribbons)
+    == "ribbons.csv: line 1: no column is called year"
+  expect problem(ribbons: example_ribbons + `""`)
+    == "ribbons.csv: a row has a different number of cells than the header, on line 10"
+}
+
 test "a line inside a quoted cell isn't an empty row" {
   quilts = example_quilts + "Q5,\"\"\"Rose\n,\nRed\",,2026,Ann Lee,,,\n"
   expect load(example_rules, quilts, example_ribbons).quilt("Q5").name == "\"Rose\n,\nRed"

@@ -109,3 +109,18 @@ test "a file in UTF-16 is told that it isn't UTF-8, and not that it's damaged" w
     expect run_command("fair quilts") == refused(2, `"fair/quilts.csv": it isn't UTF-8 text`)
   })
 }
+
+test "a file is damaged if its first zero comes before it stops being UTF-8" with scenarios {
+  with_example(() => {
+    not_utf8 = refused(2, `"fair/quilts.csv": it isn't UTF-8 text`)
+    (title, surname, expected) = each(
+      ("Rose", "Roy", not_utf8),
+      ("Rose", "R\u{0}oy", not_utf8),
+      ("Ro\u{0}se", "Roy", zero_at("quilts.csv", 6)),
+    )
+    latin_e: List<u8> = [0xeb]
+    row = concat(["Q5,{title},,2026,Zo", latin_e, " {surname},,,\n"])
+    write_file("fair/quilts.csv", concat([example_quilts, row]))
+    expect run_command("fair quilts") == expected
+  })
+}

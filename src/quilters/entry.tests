@@ -47,6 +47,15 @@ test "entry finds a retired quilt under each of its names, and doesn't guess" wi
   })
 }
 
+test "a semicolon always separates former names" with scenarios {
+  with_example(() => {
+    write_file("fair/quilts.csv", example_quilts + "Q5,Rose,Stars; Stripes,2026,Eve Ray,,,\n")
+    expect run_command("fair entry Stripes").stdout.starts_with("Rose (formerly Stars; Stripes)\n")
+    expect run_command("fair entry 'Stars; Stripes'")
+      == refused(1, "no quilt has the id or name Stars; Stripes")
+  })
+}
+
 test "new-entry counts the makers' records, and paid work on the quilt itself" with scenarios {
   with_example(() => {
     result = run_command(

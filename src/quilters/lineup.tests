@@ -94,6 +94,26 @@ test "a quilt that's moved in makes a class contested, and its forecast comes tr
   })
 }
 
+test "one maker's three quilts make a contest, with no warning" with scenarios {
+  with_example(() => {
+    report = lineup_of(
+      ["Q5,101 Beginner piecing", "Q6,101 Beginner piecing", "Q7,101 Beginner piecing"],
+      "Q5,Rose,,2027,Bea Cho,,,\nQ6,Wren,,2026,Bea Cho,,,\nQ7,Fan,,2025,Bea Cho,,,\n",
+    )
+    expect report.starts_with("""
+      101 Beginner piecing: 3 entrants
+        Q5, Rose
+          If it wins: Bea Cho moves up from Beginner to Intermediate. The quilt has 2 wins left.
+        Q6, Wren
+          If it wins: Bea Cho moves up from Beginner to Intermediate. The quilt has 2 wins left.
+        Q7, Fan
+          If it wins: Bea Cho moves up from Beginner to Intermediate. The quilt has 2 wins left.
+      102 Intermediate piecing: 0 entrants
+      """)
+    expect not report.contains("Check that")
+  })
+}
+
 test "a row that can't be placed doesn't stop the rest, and an empty one is ignored"
     with scenarios {
   with_example(() => {

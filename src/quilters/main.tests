@@ -71,6 +71,23 @@ test "a bad record exits with 1, and a missing file or wrong command with 2" wit
   })
 }
 
+test "a row of quoted empty cells is ignored, but a skill with a capital is refused"
+    with scenarios {
+  with_example(() => {
+    report = run_command("fair quilts")
+    write_file("fair/ribbons.csv", example_ribbons + `"","","","","","",""` + "\n")
+    expect report.exit_code == 0 and run_command("fair quilts") == report
+
+    var lines = example_ribbons.lines()
+    lines.insert(2, "2022,State Fair,Open,Piecing,9,1,Q2")
+    write_file("fair/ribbons.csv", lines.join("\n"))
+    expect run_command("fair quilts") == refused(
+      1,
+      "ribbons.csv: skill: must be one of the allowed values (piecing, stitching), on line 3",
+    )
+  })
+}
+
 test "a new quilt's classes don't depend on its name, whatever is on record" with scenarios {
   with_example(() => {
     write_file("fair/quilts.csv", example_quilts + "Q1 (new),Tulip,,2010,Gus,,,\n")

@@ -96,6 +96,7 @@ test "a stand-in for a maker stops every command, until her name is written" wit
       ("Unknown", "Unknown"),
       ("-", "-"),
       ("?", "?"),
+      ("/", "/"),
       ("Bea Cho; me", "me"),
     ] {
       write_file("fair/quilts.csv", example_quilts + "Q5,Rose,,2027,Dot Meyer,{cell},,\n")

@@ -1,7 +1,7 @@
 // Which spellings the commands take for one name.
 import server/scenarios { run_command, write_file }
 import /samples { example_quilts, example_ribbons, example_rules }
-import ./main { ending_of, lineup_of, master, refused, with_example }
+import ./main { ending_of, lineup_of, master, refused, standings_rows, with_example }
 
 // Returns the classes that are offered to `typed`, if Ann Lee is on record as `recorded`.
 fn classes_offered(recorded: Str, typed: Str) -> List<Text> {
@@ -42,5 +42,22 @@ test "ids, quilts' names, fairs and classes match as makers' names do" with scen
     write_file("fair/ribbons.csv", example_ribbons + ribbons)
     expect run_command("fair quilts")
       == refused(1, "ribbons.csv: line 11: this quilt already has a ribbon in this class")
+  })
+}
+
+test "two quilts can't have ids that match" with scenarios {
+  with_example(() => {
+    quilts = "Q-5,Rose,,2026,Eve Ray,,,\nQ - 5,Wren,,2026,Eve Ray,,,\n"
+    write_file("fair/quilts.csv", example_quilts + quilts)
+    expect run_command("fair quilts")
+      == refused(1, "quilts.csv: line 7: a quilt with the id Q - 5 is already on record")
+  })
+}
+
+test "a ribbon counts twice if its fair is spelled two ways" with scenarios {
+  with_example(() => {
+    again = "2021,Iowa State Fair,Beginner piecing,piecing,9,1,Q2\n"
+    write_file("fair/ribbons.csv", example_ribbons + again)
+    expect standings_rows().has("Bea Cho piecing Intermediate 2 0 2 wins")
   })
 }

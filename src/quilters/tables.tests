@@ -1,6 +1,6 @@
 // The tables that `standings` and `quilts` print, and the rules that decide them.
 import server/scenarios { run_command, write_file }
-import /samples { example_quilts, example_rules }
+import /samples { example_quilts, example_ribbons, example_rules }
 import ./main { commands, printed, refused, standings_rows, with_example }
 
 test "standings gives each quilter's division in each skill" with scenarios {
@@ -36,6 +36,20 @@ test "quilts gives each quilt's remaining eligibility" with scenarios {
       Q3  Log Cabin                                 2025     1  2 wins left, through 2030
       Q4  Two Sisters                               2026     1  2 wins left, through 2031
       """)
+  })
+}
+
+test "this year's rules judge all past ribbons again" with scenarios {
+  with_example(() => {
+    write_file("fair/rules.json", example_rules.replace(`"min_entrants": 3`, `"min_entrants": 2`))
+    expect standings_rows().has("Bea Cho stitching Intermediate 2 0 2 wins")
+
+    stricter = example_rules
+      .replace(`"min_entrants": 3`, `"min_entrants": 7`)
+      .replace(`"thin_wins_retire": true`, `"thin_wins_retire": false`)
+    write_file("fair/rules.json", stricter)
+    expect run_command("fair quilts").stdout.lines()[1]
+      == "Q1  Prairie Dawn (formerly Harvest Star)      2023     2  1 win left, through 2028"
   })
 }
 
