@@ -3,7 +3,7 @@
 import ./advice
 import ./entries { Entry }
 import ./forecasts { forecast }
-import ./histories { PastClass, Few, Form, History, Prize, Policy, Small, fair_year }
+import ./histories { Few, Form, History, PastClass, Policy, Prize, Small, fair_year }
 import ./lineup_report
 import ./lineups { line_up }
 import ./lookup
