@@ -1,7 +1,7 @@
 // An index of a ledger's quilts. `lookup` reads every quilt to answer a question, which is quickest
 // for one entry, but far too slow for a fair's thousands. This gives the same answers.
 import ./ledger { Ledger }
-import ./lookup { NotFound, names_of, quilters }
+import ./lookup { NotFound, makers_of, names_of }
 import ./matches { grouped }
 import ./names { NameKey, key_of }
 import ./rules { Year }
@@ -26,7 +26,7 @@ pub fn Catalog.new(ledger: Ledger) -> Catalog {
   quilts = ledger.quilts
   positions = List.filled_by(quilts.size, at => at)
   names = List.filled_by(quilts.size, at => names_of(quilts.value_at(at)))
-  makers = List.filled_by(quilts.size, at => quilters(quilts.value_at(at)))
+  makers = List.filled_by(quilts.size, at => makers_of(quilts.value_at(at)))
   by_name = grouped(positions, names)
 
   Catalog { ledger, by_name, by_maker: grouped(positions, makers), makers }

@@ -1,4 +1,12 @@
-// Finds a quilt's record from what a person knows about it.
+// Finds a quilt's record from what a person knows about it, and the quilts that may be the same one
+// under another id. Only a judge can tell if they are.
+//
+// - Two names match if they have the same key (names.stet). Only names match, and never quilts.
+// - Two quilts are namesakes if they share a maker and a name. Former names and ids count as names.
+// - Two quilts are twins if they have the same makers and year, whatever they're called.
+// - A quilt's lookalikes are its namesakes and its twins.
+//
+// `entry` and `lineup` warn of each lookalike, and the table of quilts of just the first namesake.
 pub module
 
 import ./ledger { Ledger }
@@ -62,8 +70,7 @@ pub fn find_id(ledger: Ledger, id_or_name: Str) -> Text fails NotFound {
   }
 }
 
-// Returns the other quilts that might be this one under another id: those with the same makers and
-// year, and those with a maker in common that have had any of its names. Only a judge can tell.
+// Returns this quilt's namesakes and twins, in the ledger's order.
 pub fn lookalikes(ledger: Ledger, quilt: Quilt) -> List<Quilt> {
   // However either has been renamed, a name and a maker that they've shared give it away.
   claim every _, other in ledger.quilts {
@@ -80,14 +87,14 @@ pub fn lookalikes(ledger: Ledger, quilt: Quilt) -> List<Quilt> {
   // A quilt that shares no name with it is listed only if it has the same makers and year.
   claim every found in result {
     names_of(found).has_any(names_of(quilt))
-      or (found.finished == quilt.finished and quilters(found) == quilters(quilt))
+      or (found.finished == quilt.finished and makers_of(found) == makers_of(quilt))
   }
 
   names = names_of(quilt)
-  makers = quilters(quilt)
+  makers = makers_of(quilt)
   ledger.quilts.filter_map((_, other) => {
     if other.id == quilt.id or not was_made_by_any(other, makers) { return none }
-    is_twin = other.finished == quilt.finished and quilters(other) == makers
+    is_twin = other.finished == quilt.finished and makers_of(other) == makers
     if is_twin or has_had_any(other, names) { copy other } else { none }
   })
 }
@@ -108,7 +115,7 @@ pub fn first_namesakes(ledger: Ledger) -> List<Int?> {
 
   quilts = ledger.quilts
   names = List.filled_by(quilts.size, at => names_of(quilts.value_at(at)))
-  makers = List.filled_by(quilts.size, at => quilters(quilts.value_at(at)))
+  makers = List.filled_by(quilts.size, at => makers_of(quilts.value_at(at)))
   prove every at in 0..quilts.size {
     every name: NameKey {
       names[at].has(name) == is_known_as(quilts.value_at(at), name)
@@ -122,7 +129,8 @@ pub fn first_namesakes(ledger: Ledger) -> List<Int?> {
   first_matches(names, makers)
 }
 
-internal fn quilters(quilt: Quilt) -> Set<NameKey> {
+// A maker counts whichever skill they did.
+internal fn makers_of(quilt: Quilt) -> Set<NameKey> {
   claim every role, _ in quilt.makers { result.has(role.quilter) }
   claim every quilter in result {
     any role, _ in quilt.makers { role.quilter == quilter }

@@ -13,7 +13,7 @@ pub fn standings(ledger: Ledger) -> Text {
   var rows: List<List<Text>> = [
     ["Quilter", "Skill", "Division", "Wins", "Thin wins", "Moves up in"],
   ]
-  for (quilter, name) in quilters(ledger) {
+  for (quilter, name) in names_in_order(ledger) {
     for skill in Skill.all {
       rows.push(standing_row(ledger, name, Role { quilter, skill }))
     }
@@ -23,7 +23,7 @@ pub fn standings(ledger: Ledger) -> Text {
 }
 
 // Each name is spelled as it first appears.
-fn quilters(ledger: Ledger) -> List<(NameKey, Text)> {
+fn names_in_order(ledger: Ledger) -> List<(NameKey, Text)> {
   var spellings = Map<NameKey, Text>()
   for _, quilt in ledger.quilts {
     for role, maker in quilt.makers { _ = spellings.get_or_insert(role.quilter, maker.name) }
