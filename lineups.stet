@@ -1,7 +1,7 @@
 // A whole fair's entries, class by class.
 pub module
 
-import ./catalog { Catalog }
+import ./catalog { Catalog, QuiltCounts }
 import ./entries { Entry }
 import ./folds { is_after_folding, stays_open, with_folds }
 import ./forecasts { Forecast, forecast }
@@ -119,8 +119,9 @@ pub fn line_up(ledger: Ledger, requests: [Request]) -> Lineup {
   }
 
   lookalikes = catalog.lookalikes(decisions.filter_map(decision => decision.placement()?.id))
+  counts = catalog.quilt_counts()
   rosters = ledger.rules.classes.map(
-    class => roster(catalog, lookalikes, class, placed_in(class, decisions))
+    class => roster(ledger, lookalikes, counts, class, placed_in(class, decisions))
   )
   Lineup { decisions, rosters }
 }
@@ -147,8 +148,9 @@ fn placed_in(class: Class, decisions: [Decision]) -> List<Text> {
 }
 
 fn roster(
-  catalog: Catalog,
+  ledger: Ledger,
   lookalikes: Map<Text, List<Text>>,
+  counts: QuiltCounts,
   class: Class,
   ids: [Text],
 ) -> Roster {
@@ -156,15 +158,12 @@ fn roster(
   claim every at, entrant in result.entrants {
     win = Ribbon { skill: class.skill, place: 1, entrants: ids.size }
     entrant.id == ids[at]
-      and identical(entrant.if_it_wins, forecast(Entry(catalog.ledger, entrant.id), win))
+      and identical(entrant.if_it_wins, forecast(Entry(ledger, entrant.id), win))
   }
 
   entrants = ids.map(id => {
-    entrant(catalog, id, lookalikes[id], Ribbon {
-      skill: class.skill,
-      place: 1,
-      entrants: ids.size,
-    })
+    win = Ribbon { skill: class.skill, place: 1, entrants: ids.size }
+    entrant(ledger, id, lookalikes[id], counts, win)
   }) catch _ {
     panic("a quilt that was placed is on record, and somebody did the judged work")
   }
@@ -172,24 +171,26 @@ fn roster(
   Roster { class, entrants }
 }
 
-fn entrant(catalog: Catalog, id: Str, take lookalikes: List<Text>, win: Ribbon) -> Entrant {
-  entry = Entry(catalog.ledger, id)
+fn entrant(
+  ledger: Ledger,
+  id: Str,
+  take lookalikes: List<Text>,
+  counts: QuiltCounts,
+  win: Ribbon,
+) -> Entrant {
+  entry = Entry(ledger, id)
   Entrant {
     id,
     lookalikes,
-    new_makers: new_makers(catalog, entry.quilt, win.skill),
+    new_makers: new_makers(counts, entry.quilt, win.skill),
     if_it_wins: forecast(entry, win),
   }
 }
 
 // Only a quilt with no ribbon is checked, and only for the work that's judged.
-fn new_makers(catalog: Catalog, quilt: Quilt, skill: Skill) -> List<Text> {
+fn new_makers(counts: QuiltCounts, quilt: Quilt, skill: Skill) -> List<Text> {
   if not quilt.ribbons.is_empty() { return [] }
   quilt.makers.filter_map((role, maker) => {
-    if role.skill == skill and catalog.is_on_one_quilt(role.quilter) {
-      copy maker.name
-    } else {
-      none
-    }
+    if role.skill == skill and counts.get(role.quilter) == 1 { copy maker.name } else { none }
   })
 }

@@ -1,16 +1,19 @@
 // Finds a quilt's record from what a person knows about it, and the quilts that may be the same one
 // under another id. Only a judge can tell if they are.
 //
-// - Two names match if they have the same key (names.stet). Only names match, and never quilts.
+// - A match is between two names or ids that have the same key (names.stet), and not two quilts.
 // - Two quilts are namesakes if they share a maker and a name. Former names and ids count as names.
 // - Two quilts are twins if they have the same makers and year, whatever they're called.
 // - A quilt's lookalikes are its namesakes and its twins.
 //
 // `entry` and `lineup` warn of each lookalike, and the table of quilts of just the first namesake.
+//
+// `find_id` and `lookalikes` read every quilt, which is quickest for one entry. catalog.stet
+// answers for thousands at once, and is tested against these two, so keep them apart from it.
 pub module
 
+import ./catalog { Catalog }
 import ./ledger { Ledger }
-import ./matches { first_matches }
 import ./names { NameKey, key_of }
 import ./quilts { Quilt }
 
@@ -99,8 +102,7 @@ pub fn lookalikes(ledger: Ledger, quilt: Quilt) -> List<Quilt> {
   })
 }
 
-// Returns, for each quilt in the ledger's order, the position of the first other quilt that shares
-// both a name and a maker with it. Calling `lookalikes` for each would take far too long.
+// Returns, for each quilt in the ledger's order, the position of its first namesake.
 pub fn first_namesakes(ledger: Ledger) -> List<Int?> {
   claim result.size == ledger.quilts.size
 
@@ -113,20 +115,7 @@ pub fn first_namesakes(ledger: Ledger) -> List<Int?> {
     }
   }
 
-  quilts = ledger.quilts
-  names = List.filled_by(quilts.size, at => names_of(quilts.value_at(at)))
-  makers = List.filled_by(quilts.size, at => makers_of(quilts.value_at(at)))
-  prove every at in 0..quilts.size {
-    every name: NameKey {
-      names[at].has(name) == is_known_as(quilts.value_at(at), name)
-    }
-  }
-
-  prove every at in 0..quilts.size {
-    every role, _ in quilts.value_at(at).makers { makers[at].has(role.quilter) }
-  }
-
-  first_matches(names, makers)
+  Catalog(ledger).first_namesakes()
 }
 
 // A maker counts whichever skill they did.
@@ -161,7 +150,7 @@ fn has_had_any(quilt: Quilt, names: Set<NameKey>) -> Bool {
   names_of(quilt).has_any(names)
 }
 
-spec fn is_known_as(quilt: Quilt, name: NameKey) -> Bool {
+internal spec fn is_known_as(quilt: Quilt, name: NameKey) -> Bool {
   quilt.was_ever_called(name) or name == key_of(quilt.id)
 }
 
