@@ -5,9 +5,9 @@ pub module
 import csv
 import json
 import ./contests { Award }
-import ./damage { first_damaged_row }
+import ./csv_rows { for_each_row, text_despite_zeros }
 import ./ledger { Ledger }
-import ./names { is_blank, key_of, maker_names_in, names_in }
+import ./names { key_of, maker_names_in, names_in }
 import ./placements { Request }
 import ./quilts { Description, Maker }
 import ./rules { Positive, Ribbon, Rules, Skill, Year }
@@ -63,12 +63,6 @@ PaidStranger is Shown {
   }
 }
 
-data BadRow { line: Int, message: Text }
-
-BadRow is Shown {
-  fn text(self) -> Text { "line {@line}: {@message}" }
-}
-
 pub fn load(rules_json: Str, quilts_csv: Str, ribbons_csv: Str) -> Ledger fails BadRecord {
   var ledger = Ledger(json.decode_strict<Rules>(rules_json)) catch e {
     fail BadRecord { source: :rules, message: "{e}" }
@@ -97,45 +91,9 @@ pub fn load_entries(entries_csv: Str) -> List<Request> fails BadRecord {
   requests
 }
 
-// `handle` is given each row, and the number of the line that it starts on.
-fn for_each_row<Row: csv.Csv + Owned, E: Shown>(text: Str, handle: fn(Row, Int) fails E) {
-  // The rows above a damaged one are read, since one of them may be the first that's bad.
-  damaged = first_damaged_row(text)
-  cleared = with_empty_rows_cleared(text[..(damaged?.start else text.size)])
-  var reader = csv.named_reader(cleared, ',')
-  if reader.names.is_empty() and damaged is some(header) { fail header }
-  reader.rename_columns(name => name.trim().lower_ascii())
-
-  // A file that has lost its header, or all of its lines, mustn't pass for an empty history.
-  for column in csv.column_names<Row>() {
-    if not reader.names.has(column) {
-      fail BadRow { line: reader.line, message: "no column is called {column}" }
-    }
-  }
-
-  while reader.next() {
-    if reader.row.all(cell => is_blank(cell)) { continue }
-    row = reader.decode<Row>(csv.RecordOptions { trim_cells: true })
-    handle(row, reader.line) catch e { fail BadRow { line: reader.line, message: "{e}" } }
-  }
-
-  if damaged is some(row) { fail row }
-}
-
-// The reader skips a line with nothing on it, but takes one with a space or a comma for a row or
-// the header. Every line keeps its number.
-fn with_empty_rows_cleared(text: Str) -> Text {
-  var cleared = "", is_in_quotes = false
-  cleared.reserve(text.size + 1)
-  for line in text.split('\n') {
-    is_empty = line.split(',').all(cell => is_blank(cell))
-    if is_in_quotes or not is_empty { cleared.add(line) }
-    cleared.add("\n")
-    if line.count("\"") % 2 == 1 { is_in_quotes = not is_in_quotes }
-  }
-
-  cleared
-}
+// Returns the text of a CSV file's bytes, to pass to `load` or `load_entries`, or none if it isn't
+// UTF-8. A file that zero bytes have spoiled is still returned, so that its row can be refused.
+pub fn csv_text(bytes: [u8]) -> Text? { text_despite_zeros(bytes) }
 
 fn add_quilt(edit ledger: Ledger, row: QuiltRow) {
   makers = makers_in(:piecing, row.pieced_by, row.paid_for_piecing)

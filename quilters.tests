@@ -192,6 +192,13 @@ test "rows that a crash has zeroed aren't an empty row" {
     == "ribbons.csv: line 10: this row has a zero byte, so the file may be damaged"
 }
 
+test "a file's bytes are text if they're UTF-8, or if only zeros have cut a character in two" {
+  expect csv_text("Zoë") == "Zoë"
+  expect csv_text(['Z', 'o', 0xc3, 0]) == "Zo\u{fffd}\u{0}"
+  expect csv_text(['Z', 'o', 0xeb]) is none
+  expect csv_text(['Z', 'o', 0xeb, ' ', 0]) is none
+}
+
 test "in every list of makers, each style of a joining mark is refused, and no other mark is" {
   column = each("pieced_by", "stitched_by", "paid_for_piecing", "paid_for_stitching")
   for code in u32(0)..0x10000 {
@@ -330,4 +337,11 @@ test "a damaged row has the number of its first line, and an earlier bad row is 
   )
   expect problem(ribbons: example_ribbons + "2026,State Fair,Open,piecing,5,1,Q9\n{damage}")
     == "ribbons.csv: line 10: no quilt has the id Q9"
+}
+
+test "a row's damage is reported before its other faults, even in the header" {
+  zero = "this row has a zero byte, so the file may be damaged"
+  expect problem(entries: " \n,\nquilt,cl\u{0}ss\n") == "entries.csv: line 3: {zero}"
+  expect problem(entries: "quilt,class\n6\" wide,101,\u{0}\n") == "entries.csv: line 2: {zero}"
+  expect problem(entries: "quilt\n\u{0}") == "entries.csv: line 1: no column is called class"
 }

@@ -67,15 +67,11 @@ fn unused_id(ledger: Ledger, name: Str) -> Text {
   id
 }
 
-// Zeros that cut a character in two spoil a file's UTF-8. It's still passed on, so that the library
-// can refuse the row that has them.
+// The library decides whether a file that isn't UTF-8 is a damaged one, or can't be read at all.
 fn read_csv(path: Path) -> Text {
   io.read_text(path) catch e {
     if e.reason is not :not_utf8 { fail e }
-    bytes = io.read(path)
-    zero = bytes.find(0) else fail e
-    if bytes[..zero].trim_partial_char().utf8() is none { fail e }
-    bytes.utf8_lossy()
+    quilters.csv_text(io.read(path)) else fail e
   }
 }
 
