@@ -11,55 +11,66 @@ pub type NameKey = distinct Text
 // Two names have the same key if they differ only in case, spacing, characters that can't be seen,
 // or the style of a hyphen, an apostrophe or a quotation mark. A space counts only where it alone
 // parts two words.
-pub fn key_of(name: Str) -> NameKey { NameKey(unicode.name_key(plain_spelling(name))) }
+pub fn key_of(name: Str) -> NameKey { NameKey(unicode.name_key(key_spelling(name))) }
 
 // Takes out all of those differences but case.
-fn plain_spelling(name: Str) -> Text {
-  var plain = "", is_after_word = false, is_after_space = false
-  plain.reserve(name.size)
-  for typed in name.chars {
-    if is_unseen(typed) { continue }
-    char = plain_mark(typed)
-    if not char.is_space() {
-      // An ŉ starts with an apostrophe.
-      if is_after_word and is_after_space and not parts_words(char) and char != 'ŉ' {
-        plain.push(' ')
+fn key_spelling(name: Str) -> Text {
+  var spelling = PlainSpelling(name.size, keeps_spaces_by_marks: false)
+  for char in name.chars {
+    // Case folding alone wouldn't match these two with their capitals.
+    match char {
+      'ı' => spelling.add('i')
+      'ŉ' => {
+        spelling.add('\'')
+        spelling.add('n')
       }
-
-      // Case folding alone wouldn't match these two with their capitals.
-      match char {
-        'ı' => plain.add("i")
-        'ŉ' => plain.add("'n")
-        else => plain.push_char(char)
-      }
-
-      is_after_word = not parts_words(char)
+      else => spelling.add(char)
     }
-
-    is_after_space = char.is_space()
   }
 
-  plain
+  spelling.text
+}
+
+// The name as it reads, in lower case. The order of `standings` and the check for `and` can't use a
+// key, which drops the spaces beside a mark. By its key, `J. Smith` would come after `J.A. Lee`,
+// and `Ann B. and Bea` would have no `and` among its words.
+internal fn wording_of(name: Str) -> Text {
+  var spelling = PlainSpelling(name.size, keeps_spaces_by_marks: true)
+  for char in name.chars { spelling.add(char) }
+  unicode.name_key(spelling.text)
+}
+
+// A name with plain marks, single spaces between its words, and nothing that can't be seen.
+type PlainSpelling {
+  text: Text,
+  keeps_spaces_by_marks: Bool,
+  is_after_word: Bool = false,
+  is_after_space: Bool = false,
+}
+
+fn PlainSpelling.new(size: Size, keeps_spaces_by_marks: Bool) -> PlainSpelling {
+  var text = ""
+  text.reserve(size)
+  PlainSpelling { text, keeps_spaces_by_marks }
+}
+
+// It's inline, and tries the ordinary characters first, since loading spends much of its time here.
+inline fn PlainSpelling.add(edit self, typed: Char) {
+  if not is_ordinary(typed) and is_unseen(typed) { return }
+  char = plain_mark(typed)
+  if not char.is_space() {
+    is_in_word = @keeps_spaces_by_marks or not parts_words(char)
+    if @is_after_word and @is_after_space and is_in_word { @text.push(' ') }
+    @text.push_char(char)
+    @is_after_word = is_in_word
+  }
+
+  @is_after_space = char.is_space()
 }
 
 // A plain hyphen or apostrophe, or any style of full stop.
 fn parts_words(char: Char) -> Bool {
   char is '-' | '\'' | '.' | '\u{2024}' | '﹒' | '\u{ff0e}' | '。' | '｡' | '︒'
-}
-
-// The name as it reads, in lower case. Unlike a key, it keeps a space wherever one was typed.
-internal fn wording_of(name: Str) -> Text {
-  unicode.words(unicode.name_key(with_plain_marks(name))).join(" ")
-}
-
-fn with_plain_marks(name: Str) -> Text {
-  var plain = ""
-  plain.reserve(name.size)
-  for char in name.chars {
-    if not is_unseen(char) { plain.push_char(plain_mark(char)) }
-  }
-
-  plain
 }
 
 // Direction marks, soft hyphens and spaces of no width come along when a name is pasted.
