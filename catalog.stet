@@ -15,7 +15,7 @@ pub type Catalog {
   // A quilt is listed only under names that it has had.
   claim every name, named in @by_name {
     every at in named {
-      0 <= at < @ledger.quilts.size and names_of(@ledger.quilts.value_at(at)).has(name)
+      0 <= at < @ledger.quilts.size and is_known_as(@ledger.quilts.value_at(at), name)
     }
   }
   // None of a quilt's names or makers is left out.
@@ -46,7 +46,7 @@ pub fn Catalog.find_id(self, id_or_name: Str) -> Text fails NotFound {
   claim if succeeds {
     @ledger.quilts.get(key_of(result)) is some(quilt)
       and quilt.id == result
-      and (key_of(result) == wanted or names_of(quilt).has(wanted))
+      and (key_of(result) == wanted or is_known_as(quilt, wanted))
   }
 
   key = key_of(id_or_name)
@@ -55,7 +55,7 @@ pub fn Catalog.find_id(self, id_or_name: Str) -> Text fails NotFound {
   if named is [at] {
     only = @ledger.quilts.value_at(at)
     prove named.has(at)
-    prove names_of(only).has(key)
+    prove is_known_as(only, key)
     prove identical(@ledger.quilts.get(key_of(only.id)), only)
     return only.id
   }

@@ -95,6 +95,18 @@ pub fn lookalikes(ledger: Ledger, quilt: Quilt) -> List<Quilt> {
 
   names = names_of(quilt)
   makers = makers_of(quilt)
+
+  // These two sets hold whatever it could share with another quilt.
+  prove every called: NameKey {
+    if quilt.was_ever_called(called) { names.has(called) }
+  }
+
+  prove every _, other in ledger.quilts {
+    if share_a_maker(quilt, other) {
+      any role, _ in other.makers { makers.has(role.quilter) }
+    }
+  }
+
   ledger.quilts.filter_map((_, other) => {
     if other.id == quilt.id or not was_made_by_any(other, makers) { return none }
     is_twin = other.finished == quilt.finished and makers_of(other) == makers
@@ -151,7 +163,9 @@ fn has_had_any(quilt: Quilt, names: Set<NameKey>) -> Bool {
 }
 
 internal spec fn is_known_as(quilt: Quilt, name: NameKey) -> Bool {
-  quilt.was_ever_called(name) or name == key_of(quilt.id)
+  name == key_of(quilt.id)
+    or name == key_of(quilt.name)
+    or any former in quilt.former_names { key_of(former) == name }
 }
 
 pub spec fn are_namesakes(a: Quilt, b: Quilt) -> Bool {

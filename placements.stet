@@ -1,10 +1,11 @@
 // Decides, for each row of a fair's list of entries, which class its quilt goes in.
 pub module
 
+part placement_terms
+
 import ./catalog { Catalog }
 import ./entries { Entry }
-import ./ledger { Ledger }
-import ./lookup { NotFound, names_of }
+import ./lookup { NotFound }
 import ./names { NameKey, is_blank, key_of }
 import ./quilts { Eligibility, Retirement }
 import ./rules { Class, Skill }
@@ -195,49 +196,4 @@ fn class_for(entry: Entry, asked: Class, earlier: Text?) -> Class fails Reason {
   prove remaining == left
   if remaining is [only] { return only }
   fail Reason.has_to_choose(id, open.map(class => copy class.name))
-}
-
-// For the claims. It's the quilt and the class that the row named, and the quilt stays in that
-// class's skill.
-internal fn Placement.answers(self, request: Request, ledger: Ledger) -> Bool {
-  ledger.quilts.get(key_of(@id)) is some(quilt)
-    and quilt.id == @id
-    and (key_of(@id) == key_of(request.quilt) or names_of(quilt).has(key_of(request.quilt)))
-    and ledger.rules.classes.has(@asked)
-    and key_of(@asked.name) == key_of(request.class)
-    and @class.skill == @asked.skill
-}
-
-pub spec fn none_enters_twice(decisions: [Decision]) -> Bool {
-  every at, later in decisions {
-    every earlier in decisions[..at] {
-      if earlier.outcome is :placed(a) and later.outcome is :placed(b) {
-        a.id != b.id or a.class.skill != b.class.skill
-      }
-    }
-  }
-}
-
-pub spec fn Decision.places(self, id: Str, class: Class) -> Bool {
-  @outcome is :placed(placement) and placement.id == id and placement.class == class
-}
-
-pub spec fn Decision.folds(self, id: Str, thin: Class) -> Bool {
-  @outcome is :placed(placement) and placement.id == id and placement.folded_from == thin
-}
-
-pub spec fn has_entered(decisions: [Decision], id: Str, skill: Skill) -> Bool {
-  any decision in decisions {
-    decision.outcome is :placed(placement) and placement.id == id and placement.class.skill == skill
-  }
-}
-
-// For the claims. Returns what the row asks for, if it gives a quilt's id and the exact name of a
-// class that's open to it.
-internal fn Request.as_asked(self, ledger: Ledger) -> Placement? {
-  if is_blank(@quilt) or is_blank(@class) { return none }
-  entry = Entry(ledger, @quilt) catch _ { return none }
-  class = try ledger.rules.classes.first_where(class => class.name == @class)
-  if not entry.open_classes(class.skill).has(class) { return none }
-  Placement { id: entry.quilt.id, asked: class, class }
 }
