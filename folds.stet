@@ -1,7 +1,7 @@
 // Judges a thin class along with another, where the rules say to, so that there's a contest.
 import ./entries { Entry }
 import ./ledger { Ledger }
-import ./placements { Decision, Placement, has_entered, none_enters_twice }
+import ./placements { Decision, Placement, class_size, has_entered, none_enters_twice, placed_in }
 import ./rules { Class, Rules, Skill }
 
 // Returns the same decisions, with the quilts of each thin class in the one that it folds into. No
@@ -25,13 +25,12 @@ pub fn with_folds(rules: Rules, decisions: [Decision]) -> List<Decision> {
   }
 
   claim every class in rules.classes {
-    size =
-      result.count(decision => decision.outcome is :placed(placement) and placement.class == class)
+    size = class_size(class, result)
     class.fold_into is none or size == 0 or size >= rules.min_entrants
   }
 
   folding = rules.classes.filter(
-    class => class.fold_into is not none and size_of(class, decisions) < rules.min_entrants
+    class => class.fold_into is not none and placed_in(class, decisions).size < rules.min_entrants
   )
 
   decisions.map(decision => {
@@ -41,10 +40,6 @@ pub fn with_folds(rules: Rules, decisions: [Decision]) -> List<Decision> {
       copy decision
     }
   })
-}
-
-fn size_of(class: Class, decisions: [Decision]) -> Int {
-  decisions.count(decision => decision.outcome is :placed(placement) and placement.class == class)
 }
 
 fn folded(rules: Rules, placement: Placement) -> Placement {
@@ -63,8 +58,7 @@ pub spec fn is_after_folding(
 ) -> Bool {
   if before.outcome is :placed(was)
       and was.class.fold_into is some(name)
-      and all.count(other => other.outcome is :placed(placement) and placement.class == was.class)
-        < rules.min_entrants {
+      and class_size(was.class, all) < rules.min_entrants {
     after.line == before.line
       and after.outcome is :placed(now)
       and now.id == was.id

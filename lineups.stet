@@ -6,7 +6,9 @@ import ./entries { Entry }
 import ./folds { is_after_folding, stays_open, with_folds }
 import ./forecasts { Forecast, forecast }
 import ./ledger { Ledger }
-import ./placements { Decision, Request, decide, has_entered, none_enters_twice }
+import ./placements {
+  Decision, Request, class_size, decide, has_entered, none_enters_twice, placed_in,
+}
 import ./quilts { Quilt }
 import ./rules { Class, Ribbon, Rules, Skill }
 
@@ -76,9 +78,7 @@ pub fn line_up(ledger: Ledger, requests: [Request]) -> Lineup {
   claim result.rosters.size == ledger.rules.classes.size
   claim every at, roster in result.rosters {
     roster.class == ledger.rules.classes[at]
-      and roster.entrants.size == result.decisions.count(
-        decision => decision.outcome is :placed(placement) and placement.class == roster.class
-      )
+      and roster.entrants.size == class_size(roster.class, result.decisions)
   }
 
   claim every roster in result.rosters {
@@ -102,8 +102,8 @@ pub fn line_up(ledger: Ledger, requests: [Request]) -> Lineup {
   }
 
   catalog = Catalog(ledger)
-  placed = decide(catalog, requests)
-  decisions = with_folds(ledger.rules, placed)
+  before_folding = decide(catalog, requests)
+  decisions = with_folds(ledger.rules, before_folding)
   prove every at, decision in decisions {
     if decision.outcome is :placed(placement) {
       if Entry(ledger, placement.id) returns entry {
@@ -111,7 +111,7 @@ pub fn line_up(ledger: Ledger, requests: [Request]) -> Lineup {
       }
     }
   } by {
-    stays_open(ledger, decision, placed[at])
+    stays_open(ledger, decision, before_folding[at])
   }
 
   prove every at, decision in decisions {
@@ -126,33 +126,12 @@ pub fn line_up(ledger: Ledger, requests: [Request]) -> Lineup {
   Lineup { decisions, rosters }
 }
 
-// Returns the ids of the quilts that were placed in this class.
-fn placed_in(class: Class, decisions: [Decision]) -> List<Text> {
-  proved require none_enters_twice(decisions)
-
-  claim result.size == decisions.count(
-    decision => decision.outcome is :placed(placement) and placement.class == class
-  )
-  claim every id in result {
-    any decision in decisions { decision.places(id, class) }
-  }
-
-  claim every at, id in result {
-    every earlier in result[..at] { earlier != id }
-  }
-
-  decisions.filter_map(decision => {
-    placement = try decision.placement()
-    if placement.class == class { copy placement.id } else { none }
-  })
-}
-
 fn roster(
   ledger: Ledger,
   lookalikes: Map<Text, List<Text>>,
   counts: QuiltCounts,
   class: Class,
-  ids: [Text],
+  ids: [Str],
 ) -> Roster {
   claim result.class == class and result.entrants.size == ids.size
   claim every at, entrant in result.entrants {

@@ -24,6 +24,15 @@ internal spec fn Request.as_asked(self, ledger: Ledger) -> Placement? {
   Placement { id: entry.quilt.id, asked: class, class }
 }
 
+// The row was placed in this class.
+internal spec fn Decision.is_in(self, class: Class) -> Bool {
+  @outcome is :placed(placement) and placement.class == class
+}
+
+internal spec fn class_size(class: Class, decisions: [Decision]) -> Int {
+  decisions.count(decision => decision.is_in(class))
+}
+
 pub spec fn Decision.places(self, id: Str, class: Class) -> Bool {
   @outcome is :placed(placement) and placement.id == id and placement.class == class
 }

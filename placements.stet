@@ -61,6 +61,25 @@ pub fn Decision.placement(self) -> read Placement? {
   if @outcome is :placed(placement) { placement } else { none }
 }
 
+// Returns the ids of the quilts that were placed in this class, in the rows' order.
+internal fn placed_in(class: Class, decisions: [Decision]) -> List<Str> {
+  claim result.size == class_size(class, decisions)
+  claim every id in result {
+    any decision in decisions { decision.places(id, class) }
+  }
+
+  claim if none_enters_twice(decisions) {
+    every at, id in result {
+      every earlier in result[..at] { earlier != id }
+    }
+  }
+
+  decisions.filter_map(decision => {
+    placement = try decision.placement()
+    if placement.class == class { placement.id[..] } else { none }
+  })
+}
+
 // The name of the class that each quilt, by its id, has been placed in for each skill.
 type Entered = Map<(Text, Skill), Text>
 
