@@ -197,15 +197,29 @@ fn class_for(entry: Entry, asked: Class, earlier: Text?) -> Class fails Reason {
   }
 
   (id, skill) = (entry.quilt.id, asked.skill)
-  if entry.eligibility() is :retired(why) { fail Reason.retired(id, why) }
-  if not entry.quilt.has_maker_for(skill) { fail Reason.no_maker(id, skill) }
-  if earlier is some(class) { fail Reason.already_in(id, class) }
+  if reason_to_bar(entry, skill, earlier) is some(reason) { fail reason }
   open = entry.open_classes(skill)
   if open.has(asked) { return asked }
   if open.is_empty() { fail Reason.no_open_class(id, skill) }
+  class_to_move_to(open) else fail Reason.has_to_choose(id, open.map(class => copy class.name))
+}
 
-  // A class that's folded into is open to all who may enter the thin one, so it mustn't make them
-  // choose.
+// Returns why the quilt can't be placed in this skill, whichever class it asks for.
+fn reason_to_bar(entry: Entry, skill: Skill, earlier: Text?) -> Reason? {
+  id = entry.quilt.id
+  if entry.eligibility() is :retired(why) { return :retired(id, why) }
+  if not entry.quilt.has_maker_for(skill) { return :no_maker(id, skill) }
+  if earlier is some(class) { return :already_in(id, class) }
+  none
+}
+
+// Returns the only open class, setting aside each that another of them folds into. Such a class is
+// open to all who may enter the thin one, so it mustn't make them choose.
+fn class_to_move_to(open: [Class]) -> Class? {
+  spec left = open.filter(class => every other in open { other.fold_into != class.name })
+  claim (result is not none) == (left.size == 1)
+  claim if result is some(only) { only == left[0] and open.has(only) }
+
   folded_into = Set.of(open.filter_map(class => copy class.fold_into))
   prove every class in open {
     folded_into.has(class.name) == any other in open { other.fold_into == class.name }
@@ -213,6 +227,5 @@ fn class_for(entry: Entry, asked: Class, earlier: Text?) -> Class fails Reason {
 
   remaining = open.filter(class => not folded_into.has(class.name))
   prove remaining == left
-  if remaining is [only] { return only }
-  fail Reason.has_to_choose(id, open.map(class => copy class.name))
+  if remaining is [only] { only } else { none }
 }
