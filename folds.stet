@@ -82,13 +82,7 @@ pub spec fn keeps_entrant(after: Decision, before: Decision, rules: Rules) -> Bo
 // A class that's open to a quilt is folded only into another that is.
 pub proof fn stays_open(ledger: Ledger, after: Decision, before: Decision) {
   require keeps_entrant(after, before, ledger.rules)
-  require if before.outcome is :placed(was) {
-    if Entry(ledger, was.id) returns entry {
-      if entry.open_classes(was.class.skill) returns open { open.has(was.class) }
-    }
-  }
+  require before.is_allowed(ledger)
 
-  claim if after.outcome is :placed(now) {
-    if Entry(ledger, now.id) returns entry { entry.open_classes(now.class.skill).has(now.class) }
-  }
+  claim after.is_allowed(ledger)
 }

@@ -37,13 +37,7 @@ pub fn line_up(ledger: Ledger, requests: [Request]) -> Lineup {
   }
 
   // A quilt is placed only in a class that's open to it, and at most once in each skill.
-  claim every decision in result.decisions {
-    if decision.outcome is :placed(placement) {
-      if Entry(ledger, placement.id) returns entry {
-        entry.open_classes(placement.class.skill).has(placement.class)
-      }
-    }
-  }
+  claim every decision in result.decisions { decision.is_allowed(ledger) }
 
   claim none_enters_twice(result.decisions)
 
@@ -104,13 +98,7 @@ pub fn line_up(ledger: Ledger, requests: [Request]) -> Lineup {
   catalog = Catalog(ledger)
   before_folding = decide(catalog, requests)
   decisions = with_folds(ledger.rules, before_folding)
-  prove every at, decision in decisions {
-    if decision.outcome is :placed(placement) {
-      if Entry(ledger, placement.id) returns entry {
-        entry.open_classes(placement.class.skill).has(placement.class)
-      }
-    }
-  } by {
+  prove every at, decision in decisions { decision.is_allowed(ledger) } by {
     stays_open(ledger, decision, before_folding[at])
   }
 

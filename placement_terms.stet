@@ -29,6 +29,15 @@ internal spec fn Decision.is_in(self, class: Class) -> Bool {
   @outcome is :placed(placement) and placement.class == class
 }
 
+// If the row was placed, its class is one that's open to its quilt.
+internal spec fn Decision.is_allowed(self, ledger: Ledger) -> Bool {
+  if @outcome is :placed(placement) {
+    if Entry(ledger, placement.id) returns entry {
+      entry.open_classes(placement.class.skill).has(placement.class)
+    }
+  }
+}
+
 internal spec fn class_size(class: Class, decisions: [Decision]) -> Int {
   decisions.count(decision => decision.is_in(class))
 }

@@ -93,13 +93,7 @@ internal fn decide(catalog: Catalog, requests: [Request]) -> List<Decision> {
       }
   }
 
-  claim every decision in result {
-    if decision.outcome is :placed(placement) {
-      if Entry(catalog.ledger, placement.id) returns entry {
-        entry.open_classes(placement.class.skill).has(placement.class)
-      }
-    }
-  }
+  claim every decision in result { decision.is_allowed(catalog.ledger) }
 
   claim every decision in result {
     if decision.outcome is :placed(placement) {
