@@ -2,11 +2,11 @@
 pub module
 
 import ./entries { Entry }
-import ./forecasts { Forecast, forecast }
+import ./forecasts { forecast }
 import ./lookup { lookalikes }
+import ./phrases { change_sentences, enters_as, title, warning }
 import ./printing { printed_lines }
-import ./reports { title, warning }
-import ./rules { Level, Ribbon, Skill }
+import ./rules { Ribbon, Skill }
 
 pub fn explain(entry: Entry) -> Text {
   quilt = entry.quilt
@@ -38,13 +38,6 @@ fn skill_lines(entry: Entry, skill: Skill) -> List<Text> {
   [heading] + classes.map(class => "  Open: {class.name}") + ribbon_lines(entry, skill)
 }
 
-// Says which division the quilt is in and why, or returns none if nobody did that work.
-internal fn enters_as(entry: Entry, skill: Skill) -> Text? {
-  level = try entry.level(skill)
-  leaders = entry.most_advanced(skill).map(maker => maker.name).join(" and ")
-  "it enters as {division(entry, level)}, the division of {leaders}"
-}
-
 // All wins in a skill have the same effect, apart from whether the class is thin.
 fn ribbon_lines(entry: Entry, skill: Skill) -> List<Text> {
   enough = entry.ledger.rules.min_entrants
@@ -61,21 +54,3 @@ fn change_lines(entry: Entry, ribbon: Ribbon) -> List<Text> {
   outcome = forecast(entry, ribbon) catch _ { panic("a skill with an open class has a maker") }
   change_sentences(entry, outcome).map(change => "    {change}")
 }
-
-internal fn change_sentences(entry: Entry, outcome: Forecast) -> List<Text> {
-  var changes = outcome.promotions.map((_, promotion) => {
-    (from, to) = (division(entry, promotion.from), division(entry, promotion.to))
-    "{promotion.name} moves up from {from} to {to}."
-  })
-
-  if changes.is_empty() { changes.push("Nobody moves up.") }
-  verb = if outcome.eligibility == entry.eligibility() { "still has" } else { "has" }
-  changes.push(match outcome.eligibility {
-    :eligible(wins_left, _) => "The quilt {verb} {wins_left.with_noun("win")} left."
-    :retired(_) => "The quilt retires."
-  })
-
-  changes
-}
-
-fn division(entry: Entry, level: Level) -> Text { entry.ledger.rules.divisions[level].name }

@@ -1,13 +1,12 @@
 // Explains a lineup to a judge: each class's entrants, and the rows that didn't go as they asked.
 pub module
 
-import ./advice { change_sentences, enters_as }
 import ./entries { Entry }
 import ./ledger { Ledger, Refusal }
 import ./lineups { Entrant, Lineup, Roster }
+import ./phrases { change_sentences, enters_as, title, warning }
 import ./placements { Decision, Placement }
 import ./printing { printed_lines }
-import ./reports { title, warning }
 import ./rules { Rules }
 
 // The lineup has to have been made from this ledger, as it is now.
@@ -30,6 +29,8 @@ pub fn describe(ledger: Ledger, lineup: Lineup) -> Text fails Refusal {
 
 fn heading(roster: Roster, rules: Rules) -> Text {
   size = roster.entrants.size
+
+  // `with_noun` would put a comma in 1200, and the lineup's numbers are plain digits.
   noun = if size == 1 { "entrant" } else { "entrants" }
   "{roster.class.name}: {size} {noun}{if roster.is_thin(rules) { ", thin" } else { "" }}"
 }

@@ -9,6 +9,7 @@ pub fn printed_lines(lines: [Text]) -> Text {
 pub fn printed_table(take rows: List<List<Text>>, alignments: [unicode.Align]) -> Text {
   for edit row in rows {
     for edit cell in row {
+      // This only saves time. Most cells are ASCII, so they have no marks and needn't be rebuilt.
       if not cell.is_ascii() { cell = without_direction_marks(cell) }
     }
   }

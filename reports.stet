@@ -4,9 +4,10 @@ pub module
 import ./ledger { Ledger }
 import ./lookup { are_namesakes, first_namesakes }
 import ./names { NameKey, wording_of }
+import ./phrases { warning }
 import ./printing { printed_lines, printed_table }
 import ./quilts { Quilt, Role }
-import ./rules { Rules, Skill }
+import ./rules { Skill }
 
 // Has a row for each quilter in each skill, in order of name.
 pub fn standings(ledger: Ledger) -> Text {
@@ -88,11 +89,5 @@ fn warnings(ledger: Ledger) -> List<Text> {
   lines
 }
 
-internal fn warning(subject: Str, other: Quilt, rules: Rules) -> Text {
-  "Check that {subject} isn't {other.id}, {title(other)}: {other.eligibility(rules)}."
-}
-
-pub fn title(quilt: Quilt) -> Text {
-  if quilt.former_names.is_empty() { return quilt.name }
-  "{quilt.name} (formerly {quilt.former_names.join("; ")})"
-}
+// The quilt's name and any former ones, as every report gives them.
+pub fn title(quilt: Quilt) -> Text { phrases.title(quilt) }
