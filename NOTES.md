@@ -81,3 +81,5 @@ None.
 - The lineup asks whether a maker is new only on a quilt with no ribbon, of any place or skill.
   Every other quilt on record counts as listing a name, even if it's retired or wasn't entered.
 - `standings` is in order of name as it's printed, and every space counts for that.
+- The five reports leave out the direction marks that come along when a name is pasted: U+061C,
+  U+200E, U+200F, U+202A to U+202E, and U+2066 to U+2069. A control character prints as U+FFFD.

@@ -1,21 +1,24 @@
 # Quilters Moving Up
 
-A library, with a small command, that turns years of fair ribbons into each quilter's division and
-each quilt's remaining eligibility. It lists the classes open to an entry, and says what one more
-win would change, for one quilt or for a whole fair's. Piecing and stitching are credited
-separately.
+At a state fair, beginning quilters should compete against other beginners. This program helps the
+judges see to that. It reads their rules and years of past ribbons, and works out each quilter's
+division and whether each quilt may still enter. It then places this year's entries in classes, and
+says what one more win would change. It's a library, with a small command that drives it.
+
+- A quilter has one division for piecing and another for stitching. Wins move them up, and so can
+  paid work.
+- A class with too few entrants is called *thin*, and a win in it never moves anybody up.
+- A shared quilt enters in the division of its most advanced maker in the skill that's judged.
+- A quilt retires when it has won too much or grown too old. Renaming it never clears its record.
 
 ## Try it
-`stet build src/quilters/main.stet -o tmp/main` builds the command. It takes a folder of records,
-which it only reads.
+The folder example/ holds the records of a small fair. From the top of this project, build the
+command, and ask it about one of that fair's quilts:
 
-    tmp/main example standings            # each quilter's division in each skill
-    tmp/main example quilts               # each quilt's remaining eligibility
-    tmp/main example entry "Two Sisters"  # a quilt on record, by its id or any name it has had
-    tmp/main example new-entry Rose --finished 2027 --pieced-by "Bea Cho" --paid-stitcher "Flo Diaz"
-    tmp/main example lineup               # each row of entries.csv, placed in a class
+    stet build src/quilters/main.stet -o tmp/main
+    tmp/main example entry "Two Sisters"
 
-The third begins:
+It prints this:
 
     Two Sisters
     Finished in 2026, with 1 win so far: 2 wins left, through 2031.
@@ -30,19 +33,95 @@ The third begins:
         Nobody moves up.
         The quilt has 1 win left.
 
-A retired quilt may come back under a new id. So `entry` and `new-entry` warn of each other quilt
-that has the same makers and year, or that shares both a maker and a name, where former names and
-ids count. Below its table, `quilts` warns of each quilt with wins left that shares a maker and a
-name with another, and names the first such other:
+    In stitching it enters as Beginner, the division of Bea Cho.
+      Open: 201 Beginner stitching
+      One more win, in a class of 3 or more:
+        Nobody moves up.
+        The quilt has 1 win left.
+      One more win, in a smaller class:
+        Nobody moves up.
+        The quilt has 1 win left.
 
-    Check that Q5 isn't Q1, Prairie Dawn (formerly Harvest Star): retired for its wins.
+Bea Cho is a beginner, but she pieced this quilt with Ann Lee, so it can't enter the beginners'
+piecing class.
 
+There are five commands. Each takes a folder of records, which it only reads.
+
+| Command | What it does |
+|-|-|
+| `standings` | It lists each quilter's division in each skill. |
+| `quilts` | It lists how many wins and years each quilt has left. |
+| `entry` | It gives the report above for a quilt on record, by its id or any name that it has had. |
+| `new-entry` | It gives the same report for a quilt that isn't on record yet. |
+| `lineup` | It places all of this year's entries in classes. |
+
+You can try the other four like this:
+
+    tmp/main example standings
+    tmp/main example quilts
+    tmp/main example new-entry Rose --finished 2027 --pieced-by "Bea Cho" --paid-stitcher "Flo Diaz"
+    tmp/main example lineup
+
+The command exits with 1 if it refuses a record or a quilt, with 2 for a wrong command line or a
+file that can't be read, and with 3 if its output was lost.
+
+## The records
+To keep your own fair's records, start from a copy of example/. Save the files as UTF-8.
+
+**rules.json** holds the judges' rules, and needs all of these:
+
+| Rule | Meaning |
+|-|-|
+| `year` | This is the year of the fair that's being entered. |
+| `divisions` | List them lowest first. Everyone starts in the first. Each later one is reached by a lifetime total of `wins` in a skill, by ever having done `paid_work` in it, or by either. A quilter is in the highest that they reach, so none that takes paid work may be above one for paid work alone. |
+| `classes` | Each has a `name`, the `skill` that it judges (`piecing` or `stitching`) and the `divisions` that may enter. To let quilters enter above their division, list the lower ones too. A class may also have a `fold_into`, which is explained below. |
+| `winning_places` | Write 1 if only first place is a win, 2 if second is too, and so on. |
+| `min_entrants` | A class with fewer entrants than this is thin. |
+| `retire_after_wins` | A quilt retires when it has this many wins, in both skills together. |
+| `thin_wins_retire` | If this is true, wins in thin classes count toward retirement. |
+| `max_age` | A quilt may enter until this many years after the year that it was finished. |
+
+**quilts.csv** has a row for each quilt, with its `id`, its `name`, the year that it was `finished`,
+and whom it was `pieced_by` and `stitched_by`. Its `id` never changes. To rename it, change `name`
+and put the old one in `former_names`. `paid_for_piecing` and `paid_for_stitching` name those of its
+makers who were paid. To record paid work on a quilt that was never shown, give it a row too.
+
+**ribbons.csv** has a row for each ribbon, with its `year`, `fair` and `class`, the `skill` that was
+judged, the number of `entrants`, the `place`, and the id of the `quilt`.
+
+**entries.csv** is only for `lineup`. It has a row for each entry form, with the `quilt`, by its id
+or any name that it has had, and the `class` that it asks for. Put a new quilt in quilts.csv first.
+
+### Writing names
+Separate makers with semicolons, both in quilts.csv and in `new-entry`'s options. A maker's name is
+refused if it holds a comma, `&`, `+`, `/` or the word `and`, so write `Lee, Ann` or a guild's name
+without them.
+
+A stand-in for a maker is refused too, so write the maker's own name, or leave it out. A stand-in is
+a name with no letter or digit of any alphabet, such as `-` or `?`, or one that matches `same`,
+`self`, `me`, `ditto`, `unknown`, `none`, `yes` or `no`. Quilts' names, ids, fairs and classes may
+hold any of these marks and words, and so may a `Maker` that you pass to the library.
+
+Wherever names and ids are matched, case makes no difference, and nor do the spaces beside a full
+stop, a hyphen or an apostrophe, of any style. So `A.B. LEE` is `A. B. Lee`. A dotless `ı` matches
+`I`, and so `i` too. Accents, the dot of `İ`, the marks themselves and the space in `De Vries` do
+count, so `A B Lee` is another quilter.
+
+### Damaged files
+Two things that would lose rows are refused in all three CSV files, in any column, extra ones
+included. One is a zero byte, such as a crash leaves. The other is a quoted cell that spans lines
+and begins, spaces aside, with a comma or a line break, since that's how a typed ditto mark, `"`,
+reads. Other cells may span lines, and a ditto mark as a spreadsheet saves it, `""""`, is ordinary
+text.
+
+## The lineup
 `lineup` takes the rows of entries.csv in order. A quilt goes in the class that it asked for if
-that's open to it. If not, it's moved to the only open class in that skill, setting aside each that
-another open one folds into. If several are left, it has to choose among all the open classes, and
-its row is turned away with that reason. So is a row whose quilt has no open class, or is already in
-one of that skill. The report lists each class's entrants, and what a win would change at the
-class's final size:
+that's open to it. If not, it's moved to the only open class in that skill. If it has several to
+choose from, or none, or is already in a class of that skill, its row is turned away with the
+reason. The command exits with 0 even then.
+
+The report lists each class's entrants, and what each one's win alone would change at the class's
+final size. For example/, it begins and ends like this:
 
     101 Beginner piecing: 1 entrant, thin
       Q3, Log Cabin
@@ -53,6 +132,7 @@ class's final size:
     Line 4: turned away: Q1 is retired for its wins.
     3 placed, 1 of them moved, 1 turned away.
 
+### Folding a thin class into another
 To judge a thin class along with another, give it a `fold_into` in rules.json:
 
     { "name": "102 Intermediate piecing", "skill": "piecing", "divisions": ["Intermediate"],
@@ -60,80 +140,39 @@ To judge a thin class along with another, give it a `fold_into` in rules.json:
     { "name": "103 Master piecing", "skill": "piecing",
       "divisions": ["Intermediate", "Advanced", "Professional"] },
 
-If 102 is thin once all the rows are placed, its entrants go into 103, even if that's still thin.
-The counts and forecasts are for the classes after folding. A fold isn't a move, and each folded
-quilt gets a line above the totals:
+If 102 is thin once all the rows are placed, all its entrants go into 103, even if that's still
+thin. The counts and forecasts are for the classes after folding. A fold isn't counted as a move,
+and each folded quilt gets a line above the totals:
 
     Folded Q4 from 102 Intermediate piecing into 103 Master piecing.
 
-103 has to list Intermediate here, so that no quilt is folded into a class that isn't open to it.
-An Intermediate quilt may then ask for either class. If it asks for neither, it's moved to 102. That
-counts as a move, and 102 may then be folded as usual.
+A `fold_into` has to be the exact name of another class in the same skill, which has no `fold_into`
+itself. That class has to list all of this one's divisions, so that no quilt is folded into a class
+that isn't open to it. Any other `fold_into` stops every command.
 
-Each entrant gets `entry`'s warnings. If it has no ribbon yet, it also gets one for each maker of
-the judged work who is on no other quilt, since that may be a misspelling. A misspelling that's
-repeated on two quilts is missed.
+An Intermediate quilt may now ask for either class. If it asks for neither, it's moved to 102, since
+a move sets aside each open class that another open one folds into. That counts as a move, and 102
+may then be folded as usual. If several classes are left even so, the row is told to choose among
+all the open ones.
+
+## Warnings
+A retired quilt may come back under a new id. So `entry`, `new-entry` and `lineup` warn of each
+other quilt that has the same makers and year, or that shares both a maker and a name, where former
+names and ids count as names. Below its table, `quilts` warns of each quilt with wins left that
+shares a maker and a name with another, and names the first such other:
+
+    Check that Q5 isn't Q1, Prairie Dawn (formerly Harvest Star): retired for its wins.
+
+A misspelled name would make a new beginner. So if an entrant has no ribbon yet, `lineup` asks about
+each maker of the judged work who is on no other quilt:
 
     Check that Anne Lee is new: no other quilt lists that name.
-
-The five reports leave out the direction marks that come along when a name is pasted: U+061C,
-U+200E, U+200F, U+202A to U+202E, and U+2066 to U+2069. A control character prints as U+FFFD.
-
-The command exits with 1 if it refuses a record or a quilt, 2 for a wrong command line or a file
-that can't be read, and 3 if output was lost. `lineup` exits with 0 even if it turned rows away.
-
-## The records
-Start from a copy of example/. The files are UTF-8.
-
-**rules.json** needs all of these:
-
-| Rule | Meaning |
-|-|-|
-| `year` | The year of the fair that's being entered |
-| `divisions` | Lowest first. Everyone starts in the first. Each later one is reached by a lifetime total of `wins` in a skill, by `paid_work` in it, or by either. A quilter is in the highest that they reach, so none that takes paid work may be above one for paid work alone |
-| `classes` | Each has a `name`, the `skill` that it judges (`piecing` or `stitching`) and the `divisions` that may enter. It may have a `fold_into`, which is the exact name of another class in that skill. That class has to list all of this one's divisions, and can't have a `fold_into` itself |
-| `winning_places` | 1 if only first place is a win, 2 if second is too, and so on |
-| `min_entrants` | A class with fewer is thin, and a win in it doesn't count toward a promotion |
-| `retire_after_wins` | A quilt retires when it has this many wins, in both skills together |
-| `thin_wins_retire` | Whether thin wins count toward that |
-| `max_age` | A quilt may enter until this many years after the year that it was finished |
-
-**quilts.csv** has a row for each quilt. Its `id` never changes. To rename it, change `name` and put
-the old one in `former_names`. `paid_for_piecing` and `paid_for_stitching` name those in `pieced_by`
-and `stitched_by` who were paid. To record paid work on a quilt that was never shown, give it a row
-too.
-
-Separate makers with semicolons, in those four columns and in `new-entry`'s options. A maker's name
-is refused if it holds a comma, `&`, `+`, `/` or the word `and`, so write `Lee, Ann` or a guild's
-name without them. A stand-in is refused too, so write the maker's own name, or leave it out. That's
-a name with no letter or digit of any alphabet, such as `-` or `?`, or one that matches `same`,
-`self`, `me`, `ditto`, `unknown`, `none`, `yes` or `no`.
-
-Other joins, such as `with`, other stand-ins, such as `myself` or `TBD`, and misspellings still make
-a new quilter, who is a beginner. Quilts' names, ids, fairs and classes may hold any of these, and
-so may a `Maker` that you pass to the library.
-
-Wherever names and ids are matched, case makes no difference, and nor do the spaces beside a full
-stop, a hyphen or an apostrophe, of any style. So `A.B. LEE` is `A. B. Lee`. A dotless `ı` matches
-`I`, and so `i` too. Accents, the dot of `İ`, the marks themselves and the space in `De Vries`
-count, so other spellings, such as `A B Lee`, still make a new quilter.
-
-**ribbons.csv** has a row for each ribbon: its `year`, `fair`, `class`, the `skill` that was judged,
-the number of `entrants`, the `place`, and the id of the `quilt`.
-
-**entries.csv** is only for `lineup`. It has a row for each entry form: the `quilt`, by its id or
-any name that it has had, and the `class` that it asks for. Put a new quilt in quilts.csv first.
-
-Two things that would lose rows are refused in all three CSV files, in any column, extra ones
-included. One is a zero byte, such as a crash leaves. The other is a quoted cell that spans lines
-and begins, spaces aside, with a comma or a line break, since that's how a typed ditto mark, `"`,
-reads. Other cells may span lines, and a ditto mark as a spreadsheet saves it, `""""`, is ordinary
-text.
 
 ## The library
 In your own project, run `stet add DIR fair/quilters`, where DIR is this folder. The library reads
 and prints nothing. `quilters.load` makes a `Ledger` from the text of the three files. Or start with
-`Ledger(rules)`, and call `add_quilt`, `add_award` and `rename`.
+`Ledger(rules)`, and call `add_quilt`, `add_award` and `rename`. If you have a CSV file's bytes,
+`quilters.csv_text` makes its text as the command does.
 
     import fair/quilters/entries { Entry }
     import fair/quilters/forecasts { forecast }
@@ -156,8 +195,8 @@ quilt was folded, its `Placement`'s `folded_from` is the class that it left. Oth
 `lineup_report.describe` makes the report.
 
 ## What's proved
-These hold of the library's calls, for any rules and any history. Reading the files, matching names
-and printing are only tested.
+The compiler proves the statements below about the library's calls, for any rules and any history.
+Reading the files, matching names and printing are only tested.
 
 **What goes on record**
 - A ledger starts empty, with the rules that it's given. It refuses rules for these mistakes, and
@@ -228,19 +267,21 @@ don't rule out a panic: indexes and arithmetic that the compiler can't prove saf
 time.
 
 ## What's only tested
-- Reading the files and the command line, and refusing joined makers, stand-ins, ditto marks and
-  zero bytes.
-- Matching names, which is tried with every letter, space, punctuation mark and unseen character
-  that Unicode has.
-- That `lookalikes` lists a quilt for the same makers and year alone, or for an id used as a name,
-  and that it lists none without a maker in common.
-- Which other quilt a warning below the table names, and that no needless one is given there.
-- The reason for a refusal, the "Thin wins" column, the exit codes and all that's printed.
-- What becomes of a lineup's row that gives a quilt's name, spells its class loosely or asks for a
-  class that isn't open: whether it's placed, moved or turned away, and why. If it's placed, the
-  proved rules above still hold.
-- A lineup's warnings, the entrants' order, which classes are called thin, and that a fold isn't
-  counted as a move.
+Tests try the following on examples and generated inputs, but no proof covers them.
+
+- The files and the command line are read as described above, and joined makers, stand-ins, ditto
+  marks and zero bytes are refused.
+- Names match as described above. That's tried with every letter, space, punctuation mark and unseen
+  character that Unicode has.
+- `lookalikes` lists a quilt for the same makers and year alone, or for an id used as a name, and it
+  lists none without a maker in common.
+- A warning below the table names the right quilt, and no needless one is given there.
+- The reason for a refusal, the "Thin wins" column, the exit codes and all that's printed are right.
+- A lineup's row that gives a quilt's name, spells its class loosely or asks for a class that isn't
+  open is placed, moved or turned away as it should be. If it's placed, the proved rules above still
+  hold.
+- A lineup gives the right warnings, lists the entrants in order, calls the right classes thin, and
+  doesn't count a fold as a move.
 
 Generated histories are compared with a slow model, from the files' text to the printed tables,
 advice and lineup. They have up to three quilters and four divisions, with shared and paid work,
@@ -252,14 +293,36 @@ and each direction mark goes through every report. A script runs each command on
 into one, which takes two. Another adds the library to a new project and calls it.
 
 ## Limits
-- Other stray quotation marks can still join two rows without a warning, as when one note is `"big`
-  and the next is `6"`.
-- Nothing can tell that two spellings are one quilter. A name that isn't on record is a new
-  beginner.
+**Wins and entrants**
+- This year's rules judge all past ribbons again, so changing a rule can move a quilter up or down,
+  or bring a quilt out of retirement.
+- A ribbon counts twice if its fair is spelled two ways, or if a folded quilt's win is recorded
+  under both classes.
+- Entrants are counted by quilt, so one maker's three quilts, or one quilt under two ids, can make a
+  contest.
+
+**Names**
+- Nothing can tell that two spellings are one quilter, and a name that isn't on record is a new
+  beginner. `Ann Lee (paid)`, `Ann Lee (and Bea Cho)` and wide letters such as `Ａｎｎ` make a new
+  quilter. So do other joins, such as `with`, and other stand-ins, such as `myself` or `TBD`.
+- Only `lineup` asks whether a maker is new, and it misses a misspelling that's on two quilts.
+- A retired quilt can return without a warning under a new id and name, even with the same piecer,
+  if its stitcher or year differs.
+- An id wins over a name. If one quilt has the id 1776 and another is called 1776, asking for `1776`
+  finds the first.
 - A semicolon always separates former names. `Stars; Stripes` becomes two, so the quilt keeps its
   record, but isn't found, or warned of, by that whole name.
-- A quilt that returns with a new id, a new name and new makers can't be recognized.
-- A lineup prints every warning, and every id of a name that's ambiguous. So thousands of entrants
-  that all look alike make a report of millions of lines.
+- Classes whose names differ only in case or spacing are two in the rules, but one in ribbons.csv.
+
+**Files**
+- A file that's cut short inside its last id can credit another quilt, as when `Q41` becomes `Q4`.
+- Stray quotation marks other than ditto marks can join two rows without a warning, as when one note
+  is `"big` and the next is `6"`.
+- A row of quoted empty cells above the header is refused, and so is a last line of just `""`.
+- A record can't be a link to a file outside its folder.
+
+**Long reports**
+- A shared stitcher and a common title bring many warnings. A lineup prints them all, and every id
+  of a name that's ambiguous, so thousands of entrants that look alike make millions of lines.
 
 NOTES.md has the rest of the rules.
