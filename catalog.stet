@@ -52,14 +52,7 @@ pub fn Catalog.find_id(self, id_or_name: Str) -> Text fails NotFound {
   key = key_of(id_or_name)
   if @ledger.quilts.get(key) is some(quilt) { return quilt.id }
   named = @by_name.get(key) else fail NotFound.no_such_quilt(id_or_name)
-  if named is [at] {
-    only = @ledger.quilts.value_at(at)
-    prove named.has(at)
-    prove is_known_as(only, key)
-    prove identical(@ledger.quilts.get(key_of(only.id)), only)
-    return only.id
-  }
-
+  if named is [at] { return @ledger.quilts.value_at(at).id }
   fail NotFound.several_quilts(id_or_name, named.map(at => copy @ledger.quilts.value_at(at).id))
 }
 

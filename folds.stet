@@ -1,8 +1,7 @@
 // Judges a thin class along with another, where the rules say to, so that there's a contest.
-import ./entries { Entry }
 import ./ledger { Ledger }
 import ./placements { Decision, Placement, class_size, has_entered, none_enters_twice, placed_in }
-import ./rules { Class, Rules, Skill }
+import ./rules { Rules, Skill }
 
 // Returns the same decisions, with the quilts of each thin class in the one that it folds into. No
 // class both folds and is folded into, so one pass is enough.

@@ -1,6 +1,7 @@
 import ./ledger { Ledger }
 import ./lineups { line_up }
 import ./placements { Request }
+import ./rules { Class }
 import ./samples { made_by, piecer, sample_rules }
 
 // Small and Large fold into Open. Each row enters another quilt by Ann, a beginner, in the class

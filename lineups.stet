@@ -38,7 +38,6 @@ pub fn line_up(ledger: Ledger, requests: [Request]) -> Lineup {
 
   // A quilt is placed only in a class that's open to it, and at most once in each skill.
   claim every decision in result.decisions { decision.is_allowed(ledger) }
-
   claim none_enters_twice(result.decisions)
 
   // A row that's in order gets the class that it asked for, or is folded from it, unless an earlier

@@ -220,6 +220,5 @@ fn class_to_move_to(open: [Class]) -> Class? {
   }
 
   remaining = open.filter(class => not folded_into.has(class.name))
-  prove remaining == left
   if remaining is [only] { only } else { none }
 }

@@ -1,6 +1,6 @@
 // The tables that `standings` and `quilts` print, and the rules that decide them.
 import server/scenarios { run_command, write_file }
-import /samples { example_quilts, example_ribbons, example_rules }
+import /samples { example_quilts, example_rules }
 import ./main { commands, printed, refused, standings_rows, with_example }
 
 test "standings gives each quilter's division in each skill" with scenarios {
